@@ -1,0 +1,20 @@
+# Notes
+
+## Open questions about the spec
+- **Does listing a prefix in a route-set register it?** The spec expands sets "down to the route
+  objects they name", so here it doesn't. A listed prefix counts only if a source has a route object
+  for it, and is otherwise reported as missing. `10.0.0.0/8^+` names the route objects in that range,
+  and not the whole range. Tools such as bgpq4 take the list on trust, so their filters can be wider.
+- **What format is the mirror in?** The spec doesn't say. It's read as RPSL text (RFC 2622 and
+  4012), which is what the registries publish.
+- **What format is the filter written in?** The spec doesn't say. It's written as `ip prefix-list`
+  and `ipv6 prefix-list` commands, as Cisco IOS and FRR take them.
+
+## Rules that must always hold
+1. A customer's filter lets in every prefix that their set registers, and no other.
+2. Merging prefixes into length ranges never changes which prefixes get in.
+3. An entry's range lies between its own prefix length and its family's maximum.
+4. Expansion always ends, and a set that reaches itself contributes its members once.
+5. Every cycle and every missing member under a customer's set is reported.
+6. A mirror that can't be read never turns into a shorter filter.
+7. Only the mirror folders are read, and only the chosen path is written.
