@@ -1,3 +1,10 @@
 // Builds a customer's prefix filter from a local mirror of a routing registry.
 
 pub module
+
+import ./src/prefix
+
+pub type Length = prefix.Length
+
+pub type Family = prefix.Family
+pub type Prefix = prefix.Prefix

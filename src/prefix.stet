@@ -1,0 +1,133 @@
+// IPv4 and IPv6 prefixes, and how they nest.
+
+import addr
+import u128 { U128 }
+
+pub table Family | max_length: Length {
+  ipv4           | 32
+  ipv6           | 128
+}
+
+// A number of leading bits.
+pub type Length = Int where 0 <= it <= 128
+
+// A block of addresses, such as 192.0.2.0/24. An IPv4 address takes the top 32 bits of `address`,
+// so that both families share the same masks.
+pub type Prefix {
+  pub readonly family: Family,
+  pub readonly address: U128,
+  pub readonly length: Length,
+}
+  claim @length <= @family.max_length
+  claim @address.bit_and(mask(@length)) == @address
+
+pub Prefix is Equal
+
+pub Prefix is Shown {
+  fn text(self) -> Text {
+    first: addr.Addr = match @family {
+      :ipv4 => :v4(u32(@address.high >> 32))
+      :ipv6 => :v6(@address.high, @address.low)
+    }
+
+    "{first}/{@length}"
+  }
+}
+
+// The mask that keeps the first `length` bits of an address.
+fn mask(length: Length) -> U128 { u128.max_value.shl(128 - length) }
+
+// Returns the prefix of this length that holds `address`, or none if the family has no such length.
+pub fn Prefix.around(family: Family, address: U128, length: Length) -> Prefix? {
+  if length > family.max_length { return none }
+  Prefix { family, address: address.bit_and(mask(length)), length }
+}
+
+// Reads a prefix such as 192.0.2.0/24 or 2001:db8::/32. Returns none if it has no length, or has
+// bits set after it, since 10.1.0.0/8 could be a slip for a far smaller block.
+pub fn Prefix.parse(text: Str) -> Prefix? {
+  if not text.has('/') { return none }
+  net = try addr.parse_net(text)
+  match net.first {
+    :v4(bits) => Prefix.around(:ipv4, U128 { high: u64(bits) << 32 }, net.prefix_length)
+    :v6(high, low) => Prefix.around(:ipv6, U128 { high, low }, net.prefix_length)
+  }
+}
+
+// Whether `other` is this prefix or a more specific one.
+pub fn Prefix.contains(self, other: Prefix) -> Bool {
+  claim result
+    == (other.family == @family
+      and other.length >= @length
+      and other.address.shr(128 - @length) == @address.shr(128 - @length))
+
+  proof masking_compares_leading_bits(other.address, @address, @length)
+  other.family == @family
+    and other.length >= @length
+    and other.address.bit_and(mask(@length)) == @address
+}
+
+// Returns the prefix whose lower and upper halves these are, if there is one.
+pub fn join_halves(lower: Prefix, upper: Prefix) -> Prefix? {
+  claim if result is some(whole) {
+    whole.family == lower.family
+      and whole.length == lower.length - 1
+      and upper.length == lower.length
+  }
+
+  claim if result is some(whole) {
+    every other: Prefix {
+      (whole.contains(other) and other.length > whole.length)
+        == (lower.contains(other) or upper.contains(other))
+    }
+  }
+
+  if lower.family != upper.family or lower.length != upper.length { return none }
+  if lower.length == 0 or lower.address == upper.address { return none }
+  length = lower.length - 1
+  if upper.address.bit_and(mask(length)) != lower.address { return none }
+  prove every other: Prefix {
+    (other.address.bit_and(mask(length)) == lower.address)
+      == (other.address.bit_and(mask(length + 1)) == lower.address
+        or other.address.bit_and(mask(length + 1)) == upper.address)
+  } by {
+    halves_fill_the_whole(other.address, lower.address, upper.address, length)
+  }
+
+  proof halves_fill_the_whole(lower.address, lower.address, upper.address, length)
+  Prefix { family: lower.family, address: lower.address, length }
+}
+
+// The lemmas below are the facts about masks that the claims above rest on.
+
+proof fn masking_compares_leading_bits(address: U128, first: U128, length: Length) {
+  require first.bit_and(mask(length)) == first
+  claim (address.bit_and(mask(length)) == first)
+    == (address.shr(128 - length) == first.shr(128 - length))
+
+  masking_is_shifting(address, length)
+  masking_is_shifting(first, length)
+  masking_keeps_leading_bits(address, length)
+}
+
+proof fn masking_is_shifting(address: U128, length: Length) {
+  claim address.bit_and(mask(length)) == address.shr(128 - length).shl(128 - length) by {
+    cases length
+  }
+}
+
+proof fn masking_keeps_leading_bits(address: U128, length: Length) {
+  claim address.bit_and(mask(length)).shr(128 - length) == address.shr(128 - length) by {
+    cases length
+  }
+}
+
+proof fn halves_fill_the_whole(address: U128, lower: U128, upper: U128, length: Length) {
+  require length < 128, lower != upper
+  require upper.bit_and(mask(length + 1)) == upper, upper.bit_and(mask(length)) == lower
+  claim (address.bit_and(mask(length)) == lower)
+      == (address.bit_and(mask(length + 1)) == lower
+        or address.bit_and(mask(length + 1)) == upper) by {
+    cases length
+  }
+}
