@@ -2,9 +2,11 @@
 
 pub module
 
+import ./src/entry
 import ./src/prefix
 
 pub type Length = prefix.Length
 
 pub type Family = prefix.Family
 pub type Prefix = prefix.Prefix
+pub type Entry = entry.Entry
