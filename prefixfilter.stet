@@ -3,6 +3,7 @@
 pub module
 
 import ./src/entry
+import ./src/filter
 import ./src/prefix
 
 pub type Length = prefix.Length
@@ -10,3 +11,4 @@ pub type Length = prefix.Length
 pub type Family = prefix.Family
 pub type Prefix = prefix.Prefix
 pub type Entry = entry.Entry
+pub type Filter = filter.Filter
