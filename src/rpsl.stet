@@ -1,0 +1,84 @@
+// Splits a registry's dump into objects, in the syntax of RFC 2622. It works on bytes, since dumps
+// mix Latin-1 and UTF-8 in their descriptions.
+
+const name_characters =
+  ascii_set_where(c => c is 'a'..='z' | 'A'..='Z' | '0'..='9' | '-' | '_' | '*')
+
+const separators = ascii_set(", \t\r")
+
+// The value is as it was written, with any comments and continuation lines.
+type Attribute { name: [u8], value: [u8] }
+
+// The first attribute's name is the object's class, and its value is the object's key.
+pub type Object { pub readonly line_number: Int, attributes: List<Attribute> }
+
+// A line that's neither an attribute, a continuation of one, a comment nor blank.
+pub data NotRpsl { line_number: Int }
+
+// Calls `visit` with each object in turn. One stray line fails the whole dump, since it may be part
+// of a list of members, or the DEL in a journal that says the next object is gone.
+pub fn each_object(dump: [u8], visit: fn(Object)) fails NotRpsl {
+  var object = Object { line_number: 0, attributes: [] }
+  var line_number = 0, next = 0, value_start = 0
+  for raw_line in dump.split('\n') {
+    start = next
+    end = start + raw_line.size
+    next = end + 1
+    line_number += 1
+    line = raw_line.trim_end()
+
+    // Some registries end their dumps with EOF.
+    if line.is_empty() or line == "EOF" {
+      if not object.attributes.is_empty() { visit(object) }
+      object.attributes.clear()
+    } else if line[0] == '%' or line.trim_start().starts_with("#") {
+      continue
+    } else if line[0] is ' ' | '\t' | '+' {
+      edit continued = object.attributes.last() else fail NotRpsl { line_number }
+      continued.value = dump[value_start..end]
+    } else {
+      colon = line.skip(0, name_characters)
+      if colon == 0 or line.get(colon) != ':' { fail NotRpsl { line_number } }
+      if object.attributes.is_empty() { object.line_number = line_number }
+      value_start = start + colon + 1
+      object.attributes.push(Attribute { name: line[..colon], value: dump[value_start..end] })
+    }
+  }
+
+  if not object.attributes.is_empty() { visit(object) }
+}
+
+pub fn Object.has_class(self, class: Str) -> Bool {
+  @attributes.first() is some(first) and first.name.equals_no_case_ascii(class)
+}
+
+// Returns the items of every attribute with this name. They're in upper case, since RPSL ignores
+// case.
+pub fn Object.items(self, name: Str) -> List<Text> {
+  var items = List<Text>()
+  for attribute in @attributes {
+    if attribute.name.equals_no_case_ascii(name) { add_items(edit items, attribute.value) }
+  }
+
+  items
+}
+
+// Returns the item of an attribute that should have just one, or none if it has more or fewer.
+pub fn Object.only_item(self, name: Str) -> Text? {
+  var items = @items(name)
+  if items.size == 1 { items.pop() } else { none }
+}
+
+fn add_items(edit items: List<Text>, value: [u8]) {
+  var is_continuation = false
+  for line in value.split('\n') {
+    if is_continuation and line.starts_with("%") { continue }
+
+    // A continuation line's first character only marks it as one.
+    content = if is_continuation and line.starts_with("+") { line[1..] } else { line }
+    is_continuation = true
+    for item in content.cut('#').0.utf8_lossy().split_in(separators) {
+      if not item.is_empty() { items.push(item.upper_ascii()) }
+    }
+  }
+}

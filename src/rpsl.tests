@@ -1,0 +1,57 @@
+// Returns the members of each object, as words.
+fn members(dump: [u8]) -> List<Text> {
+  var found = List<Text>()
+  each_object(dump, object => found.push(object.items("members").join(" ")))
+  found
+}
+
+test "blank lines separate objects" {
+  gap = each("\n\n", "\r\n\r\n", "\n \t\n", "\n\n\n% A comment\n\n")
+  expect members("as-set: AS-A\nmembers: AS1{gap}as-set: AS-B\nmembers: AS2") == ["AS1", "AS2"]
+}
+
+test "a list can be repeated, continued and commented" {
+  dump = """
+    as-set:  AS-A
+    members: AS1, as2,AS3  # AS90 left
+             AS4
+    # AS91
+    % AS92
+    +AS5,
+    +
+    \tAS6
+    remarks: AS93
+             members: AS94
+    Members: AS7
+    """
+
+  expect members(dump) == ["AS1 AS2 AS3 AS4 AS5 AS6 AS7"]
+}
+
+expect members("# A header\n\nas-set: AS-A\nmembers: AS1\n\nEOF\n") == ["AS1"]
+expect members(concat(["as-set: AS-A\ndescr: Caf", [0xe9], "\nmembers: AS1"])) == ["AS1"]
+
+test "an object knows its class, its key and its line" {
+  var seen = 0
+  each_object("% A header\n\nRoute6: 2001:db8::/32\norigin: AS1\norigin: AS2\n", object => {
+    seen += 1
+    expect object.line_number == 3
+    expect object.has_class("route6") and not object.has_class(each("route", "origin"))
+    expect object.only_item("route6") == "2001:DB8::/32"
+    expect object.only_item("origin") is none and object.only_item("source") is none
+  })
+
+  expect seen == 1
+}
+
+test "a stray line fails the dump" {
+  expect members("as-set: AS-A\nmembers: AS1,\nAS2\n") fails NotRpsl { line_number: 3 }
+  expect members("%START Version: 3\n\nDEL 7\n\nroute: 10.0.0.0/8") fails NotRpsl { line_number: 3 }
+  expect members("  AS1") fails NotRpsl { line_number: 1 }
+  expect members("<html>Error: not found</html>") fails NotRpsl { line_number: 1 }
+}
+
+test "no bytes make it panic" (pieces: List<List<u8>>) {
+  start = each("", " ", "+", "members:")
+  _ = members(concat(["members:", pieces.join(copy "\n{start}".bytes)])) catch _ { return }
+}
