@@ -18,3 +18,11 @@
 5. Every cycle and every missing member under a customer's set is reported.
 6. A mirror that can't be read never turns into a shorter filter.
 7. Only the mirror folders are read, and only the chosen path is written.
+
+## Other rules
+- Names are compared without regard to case, and reported in upper case.
+- An as-set may list only AS numbers and as-sets. A route-set may also list route-sets and prefixes,
+  of either family, in `members` or `mp-members`.
+- A route object is malformed if its prefix has bits set after its length or is of the other family,
+  or if it hasn't exactly one origin.
+- If one source has two sets of one name, the first counts, and the second is listed as skipped.

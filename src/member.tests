@@ -1,0 +1,20 @@
+import ./entry { range }
+
+test "any set can list AS numbers and as-sets" {
+  kind = each(SetKind.all)
+  expect Member.parse("AS4294967295", kind) == :origin(4294967295)
+  name = each("AS-A", "AS64500:AS-A_1", "AS-A:AS64500")
+  expect Member.parse(name, kind) == :set(name)
+}
+
+test "only a route-set can list route-sets and prefixes" {
+  expect Member.parse("AS1:RS-A", :route_set) == :set("AS1:RS-A")
+  expect Member.parse("2001:DB8::/32^48", :route_set) == :routes(range("2001:db8::/32^48"))
+  text = each("AS1:RS-A", "10.0.0.0/8")
+  expect Member.parse(text, :as_set) == :unsupported(text)
+}
+
+test "anything else is kept, to be reported" {
+  text = each("AS4294967296", "AS", "AS+1", "64500", "AS1:AS2", "RS-A^+", "AS1^24", "10.1.0.0/8")
+  expect Member.parse(text, :route_set) == :unsupported(text)
+}

@@ -1,0 +1,51 @@
+import ./prefix { cidr }
+
+// Returns a source with these objects. A semicolon in one stands for a line break.
+pub fn source_of(objects: [Str]) -> Source {
+  var source = Source.new("TEST")
+  source.add_dump("test.db", objects.join("\n\n").replace("; ", "\n"))
+  source
+}
+
+test "routes, sets and AS numbers are kept, and other classes ignored" {
+  source = source_of([
+    "route: 192.0.2.0/24; origin: as1",
+    "route6: 2001:db8::/32; origin: AS2",
+    "aut-num: AS3",
+    "route-set: rs-a; members: AS1; mp-members: 2001:db8::/32",
+    "inetnum: 10.0.0.0 - 10.0.0.255; route: 10.0.0.0/24; origin: AS1",
+  ])
+
+  expect source.routes == [
+    Route { prefix: cidr("192.0.2.0/24"), origin: 1 },
+    Route { prefix: cidr("2001:db8::/32"), origin: 2 },
+  ]
+
+  expect source.as_numbers == [3]
+  expect source.sets.get("RS-A") is some(members)
+    and members.map(it => "{it}") == ["AS1", "2001:db8::/32"]
+  expect source.skipped.is_empty()
+}
+
+test "a malformed object registers nothing, and its place is listed" {
+  malformed = each(
+    "route: 10.1.0.0/8; origin: AS1",
+    "route: 10.0.0.0/8",
+    "route: 10.0.0.0/8; origin: AS1; origin: AS2",
+    "route: 2001:db8::/32; origin: AS1",
+    "route6: 10.0.0.0/8; origin: AS1",
+    "aut-num: 64500",
+    "as-set: RS-A",
+    "as-set: AS1",
+  )
+
+  source = source_of(["mntner: MNT-A", malformed])
+  expect source.routes.is_empty() and source.sets.is_empty() and source.as_numbers.is_empty()
+  expect source.skipped.map(place => "{place}") == ["TEST/test.db:3"]
+}
+
+test "a second set of one name is skipped" {
+  source = source_of(["as-set: AS-A; members: AS1", "as-set: as-a; members: AS2"])
+  expect source.sets["AS-A"] == [:origin(1)]
+  expect source.skipped.size == 1
+}
