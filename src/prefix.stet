@@ -54,6 +54,8 @@ pub fn Prefix.parse(text: Str) -> Prefix? {
   }
 }
 
+pub fn Prefix.last_address(self) -> U128 { @address.bit_or(mask(@length).bit_not()) }
+
 // Whether `other` is this prefix or a more specific one.
 pub fn Prefix.contains(self, other: Prefix) -> Bool {
   claim result
@@ -61,7 +63,13 @@ pub fn Prefix.contains(self, other: Prefix) -> Bool {
       and other.length >= @length
       and other.address.shr(128 - @length) == @address.shr(128 - @length))
 
+  claim result
+    == (other.family == @family
+      and other.length >= @length
+      and @address <= other.address <= @last_address())
+
   proof masking_compares_leading_bits(other.address, @address, @length)
+  proof masking_tests_a_span(other.address, @address, @length)
   other.family == @family
     and other.length >= @length
     and other.address.bit_and(mask(@length)) == @address
@@ -118,6 +126,14 @@ proof fn masking_is_shifting(address: U128, length: Length) {
 
 proof fn masking_keeps_leading_bits(address: U128, length: Length) {
   claim address.bit_and(mask(length)).shr(128 - length) == address.shr(128 - length) by {
+    cases length
+  }
+}
+
+proof fn masking_tests_a_span(address: U128, first: U128, length: Length) {
+  require first.bit_and(mask(length)) == first
+  claim (address.bit_and(mask(length)) == first)
+      == (first <= address <= first.bit_or(mask(length).bit_not())) by {
     cases length
   }
 }

@@ -1,0 +1,22 @@
+import ./entry { range }
+import ./prefix { cidr }
+
+const registered = "10.1.0.0/16 11.0.0.0/16 10.0.0.0/8 a00::/16 10.255.255.255/32 9.255.0.0/16"
+
+fn found(entry: Str) -> Text {
+  index = RouteIndex.of(registered.words().map(cidr))
+  index.matching(range(entry)).map(prefix => "{prefix}").join(" ")
+}
+
+test "a plain prefix finds only itself" {
+  expect found("10.0.0.0/8") == "10.0.0.0/8"
+  expect found("10.0.0.0/16") == ""
+}
+
+test "a range finds what's inside it, up to its last address" {
+  expect found("10.0.0.0/8^+") == "10.0.0.0/8 10.1.0.0/16 10.255.255.255/32"
+  expect found("10.0.0.0/8^16-24") == "10.1.0.0/16"
+  expect found("::/0^+") == "a00::/16"
+}
+
+expect RouteIndex.of([]).matching(range("0.0.0.0/0^+")).is_empty()
