@@ -1,0 +1,133 @@
+// Combines several sources, and answers what each member of a set stands for.
+
+import ./member { Member }
+import ./prefix { Prefix }
+import ./route_index { RouteIndex }
+import ./source { Place, Source }
+
+// The sets and routes of a mirror. Load it once, and use it for every customer.
+pub type Registry {
+  sets: Map<Text, List<Member>>,
+  origins: Map<u32, List<Prefix>>,
+  routes: RouteIndex,
+  // The route objects, sets and aut-nums that were left out as malformed or repeated.
+  pub readonly skipped: List<Place>,
+}
+
+// Routes count from every source. A set comes from the first source that has one of its name, so
+// that nobody can add to it by registering that name in a less trusted one.
+pub fn combine(take sources: List<Source>) -> Registry {
+  var sets = Map<Text, List<Member>>(), origins = Map<u32, List<Prefix>>()
+  var prefixes = List<Prefix>(), skipped = List<Place>()
+  for source in take sources {
+    for name, members in source.sets {
+      if not sets.has(name) { sets[name] = members }
+    }
+
+    for number in source.as_numbers {
+      if not origins.has(number) { origins[number] = [] }
+    }
+
+    for route in source.routes {
+      origins.get_or_insert(route.origin, []).push(route.prefix)
+      prefixes.push(route.prefix)
+    }
+
+    skipped.extend(source.skipped)
+  }
+
+  Registry { sets, origins, routes: RouteIndex.of(prefixes), skipped }
+}
+
+fn Registry.has_set(self, name: Str) -> Bool { @sets.has(name) }
+
+// A set that doesn't exist has no members.
+fn Registry.members(self, set: Str) -> [Member] {
+  from self
+
+  if @sets.get(set) is some(members) { members } else { [] }
+}
+
+// Whether this member itself, and not by way of another set, names a route object for `route`.
+spec fn Registry.names(self, member: Member, route: Prefix) -> Bool {
+  match member {
+    :origin(number) => @origins.get(number) is some(prefixes) and prefixes.has(route)
+    :routes(entry) => @routes.has(route) and entry.matches(route)
+    :set(_) | :unsupported(_) => false
+  }
+}
+
+fn Registry.prefixes_of(self, member: Member) -> List<Prefix> {
+  claim every route: Prefix { result.has(route) == @names(member, route) }
+
+  match member {
+    :origin(number) => @origins.get(number) else []
+    :routes(entry) => @routes.matching(entry)
+    :set(_) | :unsupported(_) => []
+  }
+}
+
+// Whether `sets` is exactly the sets that `top` reaches, itself included, each listed once.
+spec fn Registry.reaches_exactly(self, top: Str, sets: [Text]) -> Bool {
+  @descends_from(top, sets) and every set in sets { @has_member_sets_in(set, sets) }
+}
+
+// Whether `sets` starts with `top`, and each later one is new and is listed by an earlier one.
+spec fn Registry.descends_from(self, top: Str, sets: [Text]) -> Bool {
+  sets.size > 0
+    and sets[0] == top
+    and (every set in sets { @has_set(set) })
+    and (every i in 0..sets.size {
+      every j in 0..i { sets[i] != sets[j] }
+    })
+    and every i in 1..sets.size {
+      any j in 0..i { @lists(sets[j], sets[i]) }
+    }
+}
+
+spec fn Registry.lists(self, parent: Str, child: Str) -> Bool {
+  any member in @members(parent) { member is :set(name) and name == child }
+}
+
+spec fn Registry.has_member_sets_in(self, parent: Str, sets: [Text]) -> Bool {
+  every member in @members(parent) {
+    if member is :set(name) and @has_set(name) { sets.has(name) }
+  }
+}
+
+// Returns `top` and the sets below it, nearest first. It doesn't recurse, so any depth is fine.
+fn Registry.sets_under(self, top: Str) -> List<Text> {
+  require @has_set(top)
+  claim @reaches_exactly(top, result)
+  claim terminates
+
+  var found: List<Text> = [top], seen = Set<Text>(), done = 0
+  seen.add(top)
+  while done < found.size {
+    decreases @sets.size - done
+    invariant 0 <= done <= found.size and @descends_from(top, found)
+    invariant every name: Text { seen.has(name) == found.has(name) }
+    invariant every i in 0..done { @has_member_sets_in(found[i], found) }
+
+    // No set is found twice, so the loop runs at most once for each in the registry.
+    proof pigeonhole(found, name => name, @sets.keys())
+    spec earlier = found
+    members = @members(copy found[done])
+    for at, member in members {
+      invariant earlier.is_prefix_of(found) and @descends_from(top, found)
+      invariant every name: Text { seen.has(name) == found.has(name) }
+      invariant every passed in members[..at] {
+        if passed is :set(name) and @has_set(name) { found.has(name) }
+      }
+
+      if member is :set(name) and @has_set(name) and seen.add(name) {
+        prove @lists(found[done], name)
+        found.push(name)
+      }
+    }
+
+    done += 1
+  }
+
+  found
+}

@@ -1,0 +1,29 @@
+import ./entry { range }
+import ./prefix { cidr }
+import ./source { source_of }
+
+pub fn registry_of(objects: [Str]) -> Registry { combine([source_of(objects)]) }
+
+test "a set comes from the first source that has it, and routes from all of them" {
+  registry = combine([
+    source_of(["as-set: AS-A; members: AS1", "route: 10.0.0.0/24; origin: AS1"]),
+    source_of(["as-set: AS-A; members: AS2", "as-set: AS-B", "route: 10.0.1.0/24; origin: AS1"]),
+  ])
+
+  both = [cidr("10.0.0.0/24"), cidr("10.0.1.0/24")]
+  expect registry.members("AS-A") == [:origin(1)] and registry.has_set("AS-B")
+  expect registry.prefixes_of(:origin(1)) == both
+  expect registry.prefixes_of(:routes(range("10.0.0.0/8^+"))) == both
+}
+
+test "each set below the top is found once, whatever leads back to it" {
+  registry = registry_of([
+    "as-set: AS-ABOVE; members: AS-TOP",
+    "as-set: AS-TOP; members: AS-TOP, AS-LEFT, AS-RIGHT, AS-GONE",
+    "as-set: AS-LEFT; members: AS-BOTTOM",
+    "as-set: AS-RIGHT; members: AS-BOTTOM",
+    "as-set: AS-BOTTOM; members: AS-TOP",
+  ])
+
+  expect registry.sets_under("AS-TOP") == ["AS-TOP", "AS-LEFT", "AS-RIGHT", "AS-BOTTOM"]
+}
