@@ -1,5 +1,8 @@
 // Combines several sources, and answers what each member of a set stands for.
 
+part expansion
+
+import ./filter { Filter }
 import ./member { Member }
 import ./prefix { Prefix }
 import ./route_index { RouteIndex }
