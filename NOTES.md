@@ -5,6 +5,9 @@
   objects they name", so here it doesn't. A listed prefix counts only if a source has a route object
   for it, and is otherwise reported as missing. `10.0.0.0/8^+` names the route objects in that range,
   and not the whole range. Tools such as bgpq4 take the list on trust, so their filters can be wider.
+- **What does a range operator on a name mean,** as in `RS-A^+` or `AS64500^24`? In RPSL it widens a
+  filter to more specifics, registered or not, which the spec rules out. Such a member is reported
+  as one that can't be expanded, and adds nothing.
 - **What format is the mirror in?** The spec doesn't say. It's read as RPSL text (RFC 2622 and
   4012), which is what the registries publish.
 - **What format is the filter written in?** The spec doesn't say. It's written as `ip prefix-list`
@@ -26,3 +29,5 @@
 - A route object is malformed if its prefix has bits set after its length or is of the other family,
   or if it hasn't exactly one origin.
 - If one source has two sets of one name, the first counts, and the second is listed as skipped.
+- An AS number is missing only if it has neither a route object nor an aut-num.
+- `AS-ANY` and `RS-ANY` are names like any other, so they're reported as missing.

@@ -7,15 +7,17 @@ import ./src/filter
 import ./src/prefix
 import ./src/registry
 import ./src/source
+import ./src/member
 
-pub type Place = source.Place
-
-pub type Length = prefix.Length
-
-pub type Family = prefix.Family
-pub type Prefix = prefix.Prefix
 pub type Entry = entry.Entry
-pub type Filter = filter.Filter
-pub type Registry = registry.Registry
 pub type Expansion = registry.Expansion
+pub type Family = prefix.Family
+pub type Filter = filter.Filter
+pub type Length = prefix.Length
+pub type Listing = registry.Listing
+pub type Member = member.Member
+pub type Place = source.Place
+pub type Prefix = prefix.Prefix
+pub type Problem = registry.Problem
+pub type Registry = registry.Registry
 pub type UnknownSet = registry.UnknownSet

@@ -2,8 +2,9 @@
 
 part of registry
 
-// `sets` is the top set and those below it, nearest first.
-pub data Expansion { filter: Filter, sets: List<Text> }
+// `sets` is the top set and those below it, nearest first. The filter is built whatever the
+// `problems`, so show them to someone who can get the sets mended.
+pub data Expansion { filter: Filter, sets: List<Text>, problems: List<Problem> }
 
 pub data UnknownSet { name: Text }
 
@@ -22,12 +23,13 @@ pub fn Registry.expand(self, top_set: Str) -> Expansion fails UnknownSet {
     }
   }
 
+  claim if succeeds { @reports_members(result.sets, result.problems) }
   claim terminates
 
   top = top_set.upper_ascii()
   if not @has_set(top) { fail UnknownSet { name: top } }
   sets = @sets_under(top)
-  Expansion { filter: Filter.of(@prefixes_in(sets)), sets }
+  Expansion { filter: Filter.of(@prefixes_in(sets)), sets, problems: @member_problems(sets) }
 }
 
 spec fn Registry.registers(self, sets: [Text], route: Prefix) -> Bool {

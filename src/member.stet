@@ -40,7 +40,7 @@ pub fn kind_of_set(name: Str) -> SetKind? {
 pub fn parse_as_number(text: Str) -> u32? { u32.of(try (try text.strip_prefix("AS")).to_u64()) }
 
 // Reads one item of a set's members. An as-set may list only AS numbers and other as-sets.
-pub fn Member.parse(text: Str, listed_in: SetKind) -> Member {
+internal fn Member.parse(text: Str, listed_in: SetKind) -> Member {
   if parse_as_number(text) is some(number) { return :origin(number) }
   if kind_of_set(text) is some(kind) and (kind == :as_set or listed_in == :route_set) {
     return :set(text)

@@ -1,7 +1,8 @@
 // Combines several sources, and answers what each member of a set stands for.
 
-part expansion
+part expansion, problems
 
+import printf
 import ./filter { Filter }
 import ./member { Member }
 import ./prefix { Prefix }

@@ -38,6 +38,23 @@ pub fn RouteIndex.matching(self, entry: Entry) -> List<Prefix> {
   found
 }
 
+pub fn RouteIndex.has_match(self, entry: Entry) -> Bool {
+  claim result == any route: Prefix { @has(route) and entry.matches(route) }
+
+  for length in entry.min_length..entry.max_length + 1 {
+    invariant every route: Prefix {
+      not (@has(route) and entry.matches(route) and route.length < length)
+    }
+
+    if @inside(entry.prefix, length).first() is some(route) {
+      prove @has(route) and entry.matches(route)
+      return true
+    }
+  }
+
+  false
+}
+
 fn RouteIndex.inside(self, block: Prefix, length: Length) -> [Prefix] {
   require length >= block.length
   claim every route: Prefix {

@@ -50,7 +50,7 @@ fn Source.add_set(edit self, object: Object, kind: SetKind) -> Bool {
   name = object.only_item(kind.class) else return false
   if kind_of_set(name) != kind or @sets.has(name) { return false }
   items = object.items("members") + object.items("mp-members")
-  @sets[name] = items.map(item => Member.parse(item, kind))
+  @sets[name] = Set.of(items.map(item => Member.parse(item, kind))).keys()
   true
 }
 

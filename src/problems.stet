@@ -1,0 +1,52 @@
+// Finds what's wrong with the sets under a customer's top set.
+
+part of registry
+
+// A set, and one of the members that it lists.
+pub data Listing { set: Text, member: Member }
+
+pub type Problem =
+  | missing(Listing)      // No source has the set, the AS number, or a route object in the range.
+  | unsupported(Listing)  // The member is malformed, or isn't of a kind that the set may list.
+
+pub Problem is Shown {
+  fn text(self) -> Text {
+    match self {
+      :missing(listing) => "{listing.set} lists {listing.member}, which isn't registered"
+      :unsupported(listing) => {
+        // Anyone can register a set, so this text could be anything.
+        member = printf.replace_control_chars("{listing.member}")
+        "{listing.set} lists {member}, which can't be expanded"
+      }
+    }
+  }
+}
+
+fn Registry.is_missing(self, member: Member) -> Bool {
+  match member {
+    :set(name) => not @has_set(name)
+    :origin(number) => not @origins.has(number)
+    :routes(entry) => not @routes.has_match(entry)
+    :unsupported(_) => false
+  }
+}
+
+fn Registry.member_problems(self, sets: [Text]) -> List<Problem> {
+  claim @reports_members(sets, result)
+
+  sets.flat_map(set => @members(set).filter_map(member => @problem_with(Listing { set, member })))
+}
+
+fn Registry.problem_with(self, listing: Listing) -> Problem? {
+  if listing.member is :unsupported(_) { return :unsupported(listing) }
+  if @is_missing(listing.member) { :missing(listing) } else { none }
+}
+
+// Whether `problems` has each member of `sets` that's missing or unsupported, and no others.
+spec fn Registry.reports_members(self, sets: [Text], problems: [Problem]) -> Bool {
+  every listing: Listing {
+    is_listed = sets.has(listing.set) and @members(listing.set).has(listing.member)
+    problems.has(:missing(listing)) == (is_listed and @is_missing(listing.member))
+      and problems.has(:unsupported(listing)) == (is_listed and listing.member is :unsupported(_))
+  }
+}
