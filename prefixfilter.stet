@@ -4,10 +4,10 @@ pub module
 
 import ./src/entry
 import ./src/filter
+import ./src/member
 import ./src/prefix
 import ./src/registry
 import ./src/source
-import ./src/member
 
 pub type Entry = entry.Entry
 pub type Expansion = registry.Expansion

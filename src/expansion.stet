@@ -29,7 +29,8 @@ pub fn Registry.expand(self, top_set: Str) -> Expansion fails UnknownSet {
   top = top_set.upper_ascii()
   if not @has_set(top) { fail UnknownSet { name: top } }
   sets = @sets_under(top)
-  Expansion { filter: Filter.of(@prefixes_in(sets)), sets, problems: @member_problems(sets) }
+  problems = @cycles(sets).map(cycle => Problem.cycle(cycle)) + @member_problems(sets)
+  Expansion { filter: Filter.of(@prefixes_in(sets)), sets, problems }
 }
 
 spec fn Registry.registers(self, sets: [Text], route: Prefix) -> Bool {

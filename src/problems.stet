@@ -6,12 +6,15 @@ part of registry
 pub data Listing { set: Text, member: Member }
 
 pub type Problem =
+  | cycle(List<Text>)     // These sets all reach each other, or this one set lists itself.
   | missing(Listing)      // No source has the set, the AS number, or a route object in the range.
   | unsupported(Listing)  // The member is malformed, or isn't of a kind that the set may list.
 
 pub Problem is Shown {
   fn text(self) -> Text {
     match self {
+      :cycle([set]) => "{set} lists itself"
+      :cycle(sets) => "{sets.join(", ")} refer to each other in a cycle"
       :missing(listing) => "{listing.set} lists {listing.member}, which isn't registered"
       :unsupported(listing) => {
         // Anyone can register a set, so this text could be anything.
@@ -20,6 +23,24 @@ pub Problem is Shown {
       }
     }
   }
+}
+
+// Cycles that share a set are reported as one, since a tangle of sets can have exponentially many.
+fn Registry.cycles(self, sets: [Text]) -> List<List<Text>> {
+  var numbers = Map<Text, Int>()
+  for number, set in sets { numbers[set] = number }
+  references = graph.Graph.of(sets, (edges, set) => {
+    for member in @members(set) {
+      if member is :set(name) and numbers.get(name) is some(number) { edges.add(number) }
+    }
+  })
+
+  var groups = Map<Int, List<Text>>()
+  for number, cycle in references.cycles() {
+    if cycle is some(group) { groups.get_or_insert(group, []).push(sets[number]) }
+  }
+
+  groups.values()
 }
 
 fn Registry.is_missing(self, member: Member) -> Bool {

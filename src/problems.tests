@@ -38,3 +38,61 @@ test "a report can't send commands to a terminal" {
   expect problems_of("AS-A", ["as-set: AS-A; members: \u{1b}[2J"])
     == ["AS-A lists \u{fffd}[2J, which can't be expanded"]
 }
+
+expect problems_of("AS-A", ["as-set: AS-A; members: as-a"]) == ["AS-A lists itself"]
+
+test "a cycle names its own sets, and not those that lead in or out" {
+  objects: List<Str> = [
+    "as-set: AS-TOP; members: AS-A",
+    "as-set: AS-A; members: AS-B",
+    "as-set: AS-B; members: AS-C, AS-LEAF",
+    "as-set: AS-C; members: AS-A, AS-B",
+    "as-set: AS-LEAF",
+    "as-set: AS-ELSEWHERE; members: AS-ELSEWHERE",
+  ]
+
+  expect problems_of("AS-TOP", objects) == ["AS-A, AS-B, AS-C refer to each other in a cycle"]
+}
+
+test "two ways to one set aren't a cycle" {
+  objects: List<Str> = [
+    "as-set: AS-A; members: AS-B, AS-C",
+    "as-set: AS-B; members: AS-C",
+    "as-set: AS-C",
+  ]
+  expect problems_of("AS-A", objects).is_empty()
+}
+
+type Node = Int where 0 <= it < 6
+
+test "the cycles are those that a plain search finds" (links: List<(Node, Node)>) {
+  // Warshall's algorithm works out which sets reach which, in one or more steps.
+  var reaches = Set.of(links)
+  for via in 0..6 {
+    for from in 0..6 {
+      for to in 0..6 {
+        if reaches.has((from, via)) and reaches.has((via, to)) { reaches.add((from, to)) }
+      }
+    }
+  }
+
+  nodes: List<Node> = [0, 1, 2, 3, 4, 5]
+  var expected = List<List<Text>>()
+  for node in nodes.filter(node => reaches.has((0, node)) and reaches.has((node, node))) {
+    group = nodes.filter(other => reaches.has((node, other)) and reaches.has((other, node)))
+    expected.push_unique(group.map(other => "AS-{other}"))
+  }
+
+  objects: List<Text> = nodes.map(node => {
+    members: List<Text> = links.filter(link => link.0 == node).map(link => "AS-{link.1}")
+    "as-set: AS-{node}; members: {members.join(", ")}"
+  })
+
+  var found = List<List<Text>>()
+  for problem in registry_of(objects.map(object => object[..])).expand("AS-0").problems {
+    :cycle(sets) = problem else panic("only cycles are possible here")
+    found.push(sets.sorted())
+  }
+
+  expect found.sorted() == expected
+}

@@ -2,6 +2,7 @@
 
 part expansion, problems
 
+import graph
 import printf
 import ./filter { Filter }
 import ./member { Member }
