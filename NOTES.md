@@ -31,3 +31,6 @@
 - If one source has two sets of one name, the first counts, and the second is listed as skipped.
 - An AS number is missing only if it has neither a route object nor an aut-num.
 - `AS-ANY` and `RS-ANY` are names like any other, so they're reported as missing.
+- A route object or an aut-num joins a set by `member-of` only if the set is in the same source, and
+  its `mbrs-by-ref` names one of the object's maintainers, or ANY. A refused one isn't reported, since
+  it's no fault of the set's.

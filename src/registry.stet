@@ -25,7 +25,7 @@ pub fn combine(take sources: List<Source>) -> Registry {
   var sets = Map<Text, List<Member>>(), origins = Map<u32, List<Prefix>>()
   var prefixes = List<Prefix>(), skipped = List<Place>()
   for source in take sources {
-    for name, members in source.sets {
+    for name, members in source.sets() {
       if not sets.has(name) { sets[name] = members }
     }
 

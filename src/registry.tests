@@ -27,3 +27,12 @@ test "each set below the top is found once, whatever leads back to it" {
 
   expect registry.sets_under("AS-TOP") == ["AS-TOP", "AS-LEFT", "AS-RIGHT", "AS-BOTTOM"]
 }
+
+test "an object can't join a set in another source" {
+  registry = combine([
+    source_of(["route-set: RS-A; mbrs-by-ref: MNT-A"]),
+    source_of(["route: 10.0.0.0/24; origin: AS1; member-of: RS-A; mnt-by: MNT-A"]),
+  ])
+
+  expect registry.members("RS-A").is_empty()
+}

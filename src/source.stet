@@ -1,5 +1,6 @@
 // Collects the sets and routes of one source, such as RIPE or RADB, from its dumps.
 
+import ./entry { Entry }
 import ./member { Member, SetKind, kind_of_set, parse_as_number }
 import ./prefix { Prefix }
 import ./rpsl { NotRpsl, Object }
@@ -13,9 +14,16 @@ pub Place is Shown {
   fn text(self) -> Text { "{@source}/{@file}:{@line_number}" }
 }
 
+// A set as it's written. It admits the applicants that one of `trusted_maintainers` maintains.
+type SetObject { members: List<Member>, trusted_maintainers: Set<Text> }
+
+// A route object or an aut-num that asks to be in a set, with `member-of`.
+type Applicant { member: Member, maintainers: List<Text> }
+
 pub type Source {
   name: Text,
-  pub readonly sets: Map<Text, List<Member>> = Map(),
+  set_objects: Map<Text, SetObject> = Map(),
+  applicants: Map<Text, List<Applicant>> = Map(),
   pub readonly routes: List<Route> = [],
   pub readonly as_numbers: List<u32> = [],
   pub readonly skipped: List<Place> = [],
@@ -36,9 +44,13 @@ pub fn Source.add_dump(edit self, file: Str, dump: [u8]) fails NotRpsl {
 // Returns false if the object is of a class that filters depend on, but can't be used.
 fn Source.add_object(edit self, object: Object) -> Bool {
   if object.has_class("route") or object.has_class("route6") {
-    @routes.push(parse_route(object) else return false)
+    route = parse_route(object) else return false
+    @routes.push(route)
+    @add_applicant(object, :routes(Entry.exactly(route.prefix)), :route_set)
   } else if object.has_class("aut-num") {
-    @as_numbers.push(as_number(object, "aut-num") else return false)
+    number = as_number(object, "aut-num") else return false
+    @as_numbers.push(number)
+    @add_applicant(object, :origin(number), :as_set)
   } else if SetKind.all.first_where(kind => object.has_class(kind.class)) is some(kind) {
     return @add_set(object, kind)
   }
@@ -48,10 +60,45 @@ fn Source.add_object(edit self, object: Object) -> Bool {
 
 fn Source.add_set(edit self, object: Object, kind: SetKind) -> Bool {
   name = object.only_item(kind.class) else return false
-  if kind_of_set(name) != kind or @sets.has(name) { return false }
+  if kind_of_set(name) != kind or @set_objects.has(name) { return false }
   items = object.items("members") + object.items("mp-members")
-  @sets[name] = Set.of(items.map(item => Member.parse(item, kind))).keys()
+  @set_objects[name] = SetObject {
+    members: items.map(item => Member.parse(item, kind)),
+    trusted_maintainers: Set.of(object.items("mbrs-by-ref")),
+  }
+
   true
+}
+
+fn Source.add_applicant(edit self, object: Object, member: Member, kind: SetKind) {
+  names = object.items("member-of").filter(name => kind_of_set(name) == kind)
+  for name in names {
+    @applicants.get_or_insert(name, [])
+      .push(Applicant { member, maintainers: object.items("mnt-by") })
+  }
+}
+
+// Returns each set's members, once each: those that it lists, and the applicants that it admits.
+// Applicants never cross sources, since a maintainer's name in another may belong to someone else.
+pub fn Source.sets(self) -> Map<Text, List<Member>> {
+  var sets = Map<Text, List<Member>>()
+  for name, set in @set_objects {
+    var members = Set.of(set.members)
+    if @applicants.get(name) is some(applicants) {
+      for applicant in applicants {
+        if set.admits(applicant) { members.add(applicant.member) }
+      }
+    }
+
+    sets[name] = members.keys()
+  }
+
+  sets
+}
+
+fn SetObject.admits(self, applicant: Applicant) -> Bool {
+  @trusted_maintainers.has("ANY")
+    or applicant.maintainers.any(name => @trusted_maintainers.has(name))
 }
 
 fn parse_route(object: Object) -> Route? {

@@ -22,7 +22,7 @@ test "routes, sets and AS numbers are kept, and other classes ignored" {
   ]
 
   expect source.as_numbers == [3]
-  expect source.sets.get("RS-A") is some(members)
+  expect source.sets().get("RS-A") is some(members)
     and members.map(it => "{it}") == ["AS1", "2001:db8::/32"]
   expect source.skipped.is_empty()
 }
@@ -40,12 +40,33 @@ test "a malformed object registers nothing, and its place is listed" {
   )
 
   source = source_of(["mntner: MNT-A", malformed])
-  expect source.routes.is_empty() and source.sets.is_empty() and source.as_numbers.is_empty()
+  expect source.routes.is_empty() and source.sets().is_empty() and source.as_numbers.is_empty()
   expect source.skipped.map(place => "{place}") == ["TEST/test.db:3"]
 }
 
 test "a second set of one name is skipped" {
   source = source_of(["as-set: AS-A; members: AS1", "as-set: as-a; members: AS2"])
-  expect source.sets["AS-A"] == [:origin(1)]
+  expect source.sets()["AS-A"] == [:origin(1)]
   expect source.skipped.size == 1
 }
+
+// Returns the members that a set ends up with, when these objects ask to be in it.
+fn admitted(set: Str) -> List<Text> {
+  source = source_of([
+    "route: 10.0.0.0/24; origin: AS1; member-of: RS-A, AS-A; mnt-by: MNT-X, mnt-friend",
+    set,
+    "route6: 2001:db8::/32; origin: AS2; member-of: rs-a; mnt-by: MNT-STRANGER",
+    "aut-num: AS3; member-of: AS-A, RS-A; mnt-by: MNT-FRIEND",
+  ])
+
+  source.sets().values()[0].map(member => "{member}")
+}
+
+test "a set admits objects only from the maintainers that it names" {
+  expect admitted("route-set: RS-A; members: AS9") == ["AS9"]
+  expect admitted("route-set: RS-A; members: AS9; mbrs-by-ref: MNT-FRIEND")
+    == ["AS9", "10.0.0.0/24"]
+  expect admitted("route-set: RS-A; mbrs-by-ref: any") == ["10.0.0.0/24", "2001:db8::/32"]
+}
+
+expect admitted("as-set: AS-A; mbrs-by-ref: MNT-FRIEND") == ["AS3"]
