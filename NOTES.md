@@ -34,3 +34,5 @@
 - A route object or an aut-num joins a set by `member-of` only if the set is in the same source, and
   its `mbrs-by-ref` names one of the object's maintainers, or ANY. A refused one isn't reported, since
   it's no fault of the set's.
+- Loading fails on a source with no dumps and on a dump with no bytes, since that's what a failed
+  download leaves. A dump that has only comments is fine.

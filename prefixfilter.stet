@@ -2,12 +2,16 @@
 
 pub module
 
+part src/mirror
+
+import io
+import system { FileName, FsError }
 import ./src/entry
 import ./src/filter
 import ./src/member
 import ./src/prefix
 import ./src/registry
-import ./src/source
+import ./src/source { Source }
 
 pub type Entry = entry.Entry
 pub type Expansion = registry.Expansion

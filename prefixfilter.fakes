@@ -1,0 +1,43 @@
+// Fakes for the tests of programs that use this package. A test that says `with prefixfilter` gets
+// an empty mirror.
+
+// A mirror that's held in memory.
+pub shared type FakeMirror { sources: Map<Text, Map<Text, Text>> = Map() }
+
+pub fn FakeMirror.new() -> FakeMirror { FakeMirror {} }
+
+// Puts a file of RPSL text in a source's folder, in place of any that has its name.
+pub fn FakeMirror.put(edit self, source_name: Str, file: Str, dump: Str) {
+  @sources.get_or_insert(source_name, Map()).put(file, dump)
+}
+
+// Registers a route object, such as `add_route("RIPE", "192.0.2.0/24", "AS64500")`.
+pub fn FakeMirror.add_route(edit self, source_name: Str, block: Str, origin: Str) {
+  class = if block.has(':') { "route6" } else { "route" }
+  @add_object(source_name, "{class}: {block}\norigin: {origin}")
+}
+
+// Registers an as-set or a route-set, whichever its name says it is.
+pub fn FakeMirror.add_set(edit self, source_name: Str, name: Str, members: [Str]) {
+  kind = member.kind_of_set(name.upper_ascii()) else panic("a set's name starts with AS- or RS-")
+  @add_object(source_name, "{kind.class}: {name}\nmembers: {members.join(", ")}")
+}
+
+fn FakeMirror.add_object(edit self, source_name: Str, object: Str) {
+  @sources.get_or_insert(source_name, Map()).get_or_insert("objects.db", "").add("{object}\n\n")
+}
+
+pub FakeMirror is Mirror {
+  fn list(self, source_name: Str) -> Mirror.list {
+    files = @sources.get(source_name) else return :failed(:missing)
+    :ok(files.keys())
+  }
+
+  fn read(self, source_name: Str, file: Str) -> Mirror.read {
+    files = @sources.get(source_name) else return :failed(:missing)
+    dump = files.get(file) else return :failed(:missing)
+    :ok(copy dump.bytes)
+  }
+}
+
+with Mirror = replaceable(FakeMirror.new())

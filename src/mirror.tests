@@ -1,0 +1,62 @@
+import ./filter { listed }
+
+with prefixfilter
+
+test "a set can be in one file or source, and its routes in others" {
+  Mirror.add_set("RIPE", "AS-A", ["AS1"])
+  Mirror.put("RIPE", "ripe.db.route", "route: 10.0.0.0/24\norigin: AS1\n")
+  Mirror.add_route("RADB", "2001:db8::/32", "AS1")
+  expect listed(load(["RIPE", "RADB"]).expand("AS-A").filter) == "10.0.0.0/24 2001:db8::/32"
+  expect listed(load(["RIPE"]).expand("AS-A").filter) == "10.0.0.0/24"
+}
+
+test "the caller's order says which source's set counts" {
+  Mirror.add_set("RIPE", "AS-A", [])
+  Mirror.add_set("RADB", "AS-A", ["AS-B"])
+  Mirror.add_set("RADB", "AS-B", [])
+  expect load(["RIPE", "RADB"]).expand("AS-A").sets == ["AS-A"]
+  expect load(["RADB", "RIPE"]).expand("AS-A").sets == ["AS-A", "AS-B"]
+}
+
+test "hidden files and serial numbers aren't read" {
+  Mirror.add_set("RIPE", "AS-A", [])
+  Mirror.put("RIPE", each(".ripe.db.Xq3f", "RIPE.CURRENTSERIAL"), "12345")
+  expect load(["RIPE"]) succeeds
+  expect Mirror.read.calls.size == 1
+}
+
+test "a source is one folder of the mirror" {
+  name = each("", ".", "..", "../secrets", "/etc", "RIPE/old")
+  expect load([name]) fails :bad_source_name(_)
+  expect Mirror.list never called
+}
+
+test "a source that's absent or empty fails the load" {
+  Mirror.add_set("RIPE", "AS-A", [])
+  expect load([]) fails :no_sources
+  expect load(["RIPE", "RADB"]) fails :unreadable(io.Error { path: "RADB", reason: :missing, .. })
+  Mirror.put("RADB", "RADB.CURRENTSERIAL", "1")
+  expect load(["RIPE", "RADB"]) fails :empty("RADB")
+  Mirror.put("RADB", "radb.db", "")
+  expect load(["RIPE", "RADB"]) fails :empty("RADB/radb.db")
+}
+
+test "a file that can't be read fails the load" {
+  Mirror.add_set("RIPE", "AS-A", [])
+  Mirror.read.answer_next(each(:failed(:denied), :timed_out, :malformed))
+  expect load(["RIPE"]) fails :unreadable(io.Error { path: "RIPE/objects.db", .. })
+}
+
+test "a file that isn't RPSL fails the load, and says where" {
+  Mirror.put("RIPE", "journal", "%START\n\nDEL 1\n\nroute: 10.0.0.0/8\norigin: AS1\n")
+  expect load(["RIPE"]) fails :not_rpsl(Place { source: "RIPE", file: "journal", line_number: 3 })
+}
+
+test "malformed objects are listed, and the rest are loaded" {
+  Mirror.add_route("RIPE", "10.0.0.0/24", "AS1")
+  Mirror.add_route("RIPE", "10.1.0.0/8", "AS1")
+  Mirror.add_set("RIPE", "AS-A", ["AS1"])
+  loaded = load(["RIPE"])
+  expect listed(loaded.expand("AS-A").filter) == "10.0.0.0/24"
+  expect loaded.skipped.map(place => "{place}") == ["RIPE/objects.db:4"]
+}
