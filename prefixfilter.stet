@@ -4,6 +4,7 @@ pub module
 
 part src/mirror
 
+import grants
 import io
 import system { FileName, FsError }
 import ./src/entry

@@ -93,3 +93,19 @@ fn read_file(name: Str, file: Str) -> List<u8> fails LoadError {
 
   fail :unreadable(io.Error { path: "{name}/{file}", reason })
 }
+
+// A mirror on disk. It can reach nothing outside its folder, even through a symbolic link.
+pub type MirrorFolder { folder: grants.Readable }
+
+pub fn MirrorFolder.new(take folder: grants.Readable) -> MirrorFolder { MirrorFolder { folder } }
+
+pub MirrorFolder is Mirror {
+  fn list(self, source_name: Str) -> Mirror.list uses files.read {
+    entries = @folder.list(source_name) catch e { return :failed(e.reason) }
+    :ok(entries.filter(item => item.stat.kind != :folder).map(item => item.name))
+  }
+
+  fn read(self, source_name: Str, file: Str) -> Mirror.read uses files.read {
+    :ok(@folder.read("{source_name}/{file}") catch e { return :failed(e.reason) })
+  }
+}

@@ -1,3 +1,4 @@
+import system { FakeDisk }
 import ./filter { listed }
 
 with prefixfilter
@@ -59,4 +60,33 @@ test "malformed objects are listed, and the rest are loaded" {
   loaded = load(["RIPE"])
   expect listed(loaded.expand("AS-A").filter) == "10.0.0.0/24"
   expect loaded.skipped.map(place => "{place}") == ["RIPE/objects.db:4"]
+}
+
+fn disk_with_mirror() -> FakeDisk {
+  var disk = FakeDisk.new()
+  disk.write_file("mirror/RIPE/sets.db", "as-set: AS-A\nmembers: AS1\n")
+  disk.write_file("mirror/RIPE/routes.db", "route: 10.0.0.0/24\norigin: AS1\n")
+  disk.write_file("mirror/RIPE/old/routes.db", "route: 10.0.1.0/24\norigin: AS1\n")
+  disk.write_file("mirror/RADB/routes.db", "route: 10.0.2.0/24\norigin: AS1\n")
+  disk
+}
+
+fn filter_from_disk() -> Text {
+  with Mirror = MirrorFolder.new(grants.readable("mirror")) {
+    listed(load(["RIPE"]).expand("AS-A").filter)
+  }
+}
+
+test "only the files directly in a named source are read"
+    with Fs, Disk, FileInfo, FileControl = disk_with_mirror() {
+  expect filter_from_disk() == "10.0.0.0/24"
+  expect Fs.changes_tried == 0
+}
+
+test "a failing disk gives the whole filter or none"
+    with Fs, Disk, FileInfo, FileControl = disk_with_mirror() {
+  simulate(() => {
+    entries = filter_from_disk() catch LoadError(_) { return }
+    expect entries == "10.0.0.0/24"
+  })
 }
