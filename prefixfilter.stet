@@ -14,6 +14,7 @@ import ./src/prefix
 import ./src/registry
 import ./src/source { Source }
 
+pub type BadListName = filter.BadListName
 pub type Entry = entry.Entry
 pub type Expansion = registry.Expansion
 pub type Family = prefix.Family

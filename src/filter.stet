@@ -1,5 +1,7 @@
 // Aggregates prefixes into a filter.
 
+part commands
+
 import ./entry { Entry, merge }
 import ./prefix { Family, Prefix }
 

@@ -1,0 +1,45 @@
+// Writes a filter as prefix-list commands, in the syntax of Cisco IOS and FRR.
+
+part of filter
+
+pub data BadListName { name: Text }
+
+pub BadListName is Shown {
+  fn text(self) -> Text {
+    "a list's name needs letters, digits or -_.: and nothing else: {@name}"
+  }
+}
+
+// A space or a line break in a name would let it add to a command, or start another.
+const name_characters =
+  ascii_set_where(c => c is 'a'..='z' | 'A'..='Z' | '0'..='9' | '-' | '_' | '.' | ':')
+
+// Returns the commands that replace a router's IPv4 and IPv6 lists of this name with the filter.
+pub fn Filter.commands(self, list_name: Str) -> Text fails BadListName {
+  if list_name.is_empty() or list_name.skip(0, name_characters) < list_name.size {
+    fail BadListName { name: list_name }
+  }
+
+  list_commands("ip prefix-list {list_name}", @ipv4, everything: "0.0.0.0/0 le 32")
+    + list_commands("ipv6 prefix-list {list_name}", @ipv6, everything: "::/0 le 128")
+}
+
+fn list_commands(list: Str, entries: [Entry], everything: Str) -> Text {
+  var commands = "no {list}\n"
+  for entry in entries {
+    commands.add("{list} permit {entry.prefix}{length_range(entry)}\n")
+  }
+
+  // A list with no lines doesn't exist, and some routers then permit every route.
+  if entries.is_empty() { commands.add("{list} deny {everything}\n") }
+  commands
+}
+
+// Routers refuse a `ge` or an `le` that's equal to the prefix's own length.
+fn length_range(entry: Entry) -> Text {
+  if entry.min_length > entry.prefix.length {
+    return " ge {entry.min_length} le {entry.max_length}"
+  }
+
+  if entry.max_length > entry.prefix.length { " le {entry.max_length}" } else { "" }
+}

@@ -1,0 +1,66 @@
+import ./prefix { cidr }
+
+fn commands_for(prefixes: Str) -> Text { Filter.of(prefixes.words().map(cidr)).commands("CUST") }
+
+test "each form of range has its own words" {
+  prefixes = "10.0.0.0/8 10.2.0.0/23 10.2.0.0/24 10.2.1.0/24 2001:db8::/48 2001:db8:1::/48"
+  expect commands_for(prefixes).lines() == [
+    "no ip prefix-list CUST",
+    "ip prefix-list CUST permit 10.0.0.0/8",
+    "ip prefix-list CUST permit 10.2.0.0/23 le 24",
+    "no ipv6 prefix-list CUST",
+    "ipv6 prefix-list CUST permit 2001:db8::/47 ge 48 le 48",
+  ]
+}
+
+test "a family with no prefixes denies everything" {
+  expect commands_for("").lines() == [
+    "no ip prefix-list CUST",
+    "ip prefix-list CUST deny 0.0.0.0/0 le 32",
+    "no ipv6 prefix-list CUST",
+    "ipv6 prefix-list CUST deny ::/0 le 128",
+  ]
+}
+
+test "a list's name can't change a command" {
+  name = each("", "A permit 0.0.0.0/0", "A\nreload", "A?", "A!")
+  expect Filter.of([]).commands(name) fails BadListName { .. }
+  expect Filter.of([]).commands("AS1:AS-A_in.v2") succeeds
+}
+
+// Decides as a router does, from the text alone: the first line that matches wins.
+fn router_accepts(commands: Str, route: Prefix) -> Bool {
+  for line in commands.lines() {
+    words = line.words().list()
+    if words[0] != (if route.family == :ipv4 { "ip" } else { "ipv6" }) { continue }
+    block = cidr(words[4])
+    (low, high) = match words[5..] {
+      [] => (Int(block.length), Int(block.length))
+      ["le", le] => (Int(block.length), number_above(block.length, le))
+      ["ge", ge, "le", le] => (number_above(block.length, ge), number_above(block.length, le))
+      else => panic("the router refuses the line")
+    }
+
+    if block.contains(route) and low <= route.length <= high { return words[3] == "permit" }
+  }
+
+  false
+}
+
+fn number_above(length: Int, word: Str) -> Int {
+  if word.to_int() is some(number) and number > length { number } else { panic("bad range") }
+}
+
+test "a router accepts exactly the registered prefixes" (picks: u16) {
+  (family, length) = each((Family.ipv4, 0), (:ipv4, 29), (:ipv6, 63), (:ipv6, 125))
+  candidates = four_levels(family, length)
+  var chosen = List<Prefix>()
+  for bit, prefix in candidates {
+    if (Int(picks) >> bit) & 1 == 0 { chosen.push(prefix) }
+  }
+
+  commands = Filter.of(chosen).commands("CUST")
+  for prefix in candidates + four_levels(family, if length == 0 { 4 } else { length - 4 }) {
+    expect router_accepts(commands, prefix) == chosen.has(prefix)
+  }
+}
