@@ -1,5 +1,5 @@
 // Fakes for the tests of programs that use this package. A test that says `with prefixfilter` gets
-// an empty mirror.
+// an empty mirror, and an output that keeps what's written.
 
 // A mirror that's held in memory.
 pub shared type FakeMirror { sources: Map<Text, Map<Text, Text>> = Map() }
@@ -40,4 +40,14 @@ pub FakeMirror is Mirror {
   }
 }
 
-with Mirror = replaceable(FakeMirror.new())
+// `text` is what was last written, if anything was.
+pub shared type FakeOutput { pub text: Text? = none }
+
+pub FakeOutput is Output {
+  fn save(edit self, text: Str) -> Output.save {
+    @text = text
+    :saved
+  }
+}
+
+with Mirror = replaceable(FakeMirror.new()), Output = replaceable(FakeOutput {})

@@ -2,7 +2,7 @@
 
 pub module
 
-part src/mirror
+part src/mirror, src/output
 
 import grants
 import io
