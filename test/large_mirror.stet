@@ -1,0 +1,67 @@
+// Builds filters on a real disk, from a mirror about the size of the largest registries'.
+
+import grants
+import io
+import prefixfilter { Expansion, Mirror, MirrorFolder, Output, OutputFile, Registry }
+
+const as_count = 1 << 16
+const routes_per_as = 16  // in each family
+
+// Each AS has its own set, which lists the next, so they form one very long cycle.
+fn sets() -> Text {
+  var dump = "route-set: RS-ALL\nmp-members: 0.0.0.0/0^+, ::/0^+\n"
+  for number in 0..as_count {
+    dump.add("\nas-set: AS-{number}\nmembers: AS{number}, AS-{(number + 1) % as_count}\n")
+  }
+
+  dump
+}
+
+// The IPv4 routes fill 16.0.0.0/4, and the IPv6 ones have gaps, so that none of them merge.
+fn routes() -> Text {
+  var dump = ""
+  for index in 0..as_count * routes_per_as {
+    rest = "descr: A customer\norigin: AS{index % as_count}\nmnt-by: MNT-A\nsource: BIG\n\n"
+    dump.add("route: {16 + (index >> 16)}.{(index >> 8) & 255}.{index & 255}.0/24\n{rest}")
+    dump.add("route6: 2001:{(index >> 15).hex(1)}:{((index & 0x7fff) * 2).hex(1)}::/48\n{rest}")
+  }
+
+  dump
+}
+
+data Unexpected { what: Text }
+
+fn check(holds: Bool, what: Str) {
+  if not holds { fail Unexpected { what } }
+}
+
+fn check_filter(expansion: Expansion) {
+  check(expansion.filter.ipv4.map(entry => "{entry}") == ["16.0.0.0/4^24-24"], "the IPv4 list")
+  check(expansion.filter.ipv6.size == as_count * routes_per_as, "the IPv6 list")
+}
+
+fn load(folder: Path) -> Registry {
+  io.make_folders("{folder}/BIG")
+  io.save("{folder}/BIG/sets.db", sets(), durable: false)
+  io.save("{folder}/BIG/routes.db", routes(), durable: false)
+  with Mirror = MirrorFolder.new(grants.readable(folder)) { prefixfilter.load(["BIG"]) }
+}
+
+fn main() {
+  io.with_temp_folder(folder => {
+    registry = load(folder)
+    check(registry.skipped.is_empty(), "the skipped objects")
+    check_filter(registry.expand("RS-ALL"))
+
+    expansion = registry.expand("AS-0")
+    check_filter(expansion)
+    check(expansion.problems is [:cycle(cycle)] and cycle.size == as_count, "the cycle")
+
+    with Output = OutputFile.new(grants.writable(folder), "all.conf") {
+      prefixfilter.write(expansion.filter, "ALL")
+    }
+
+    line_count = io.read_text("{folder}/all.conf").count("\n")
+    check(line_count == as_count * routes_per_as + 3, "the saved file")
+  })
+}
