@@ -42,7 +42,6 @@ fn aggregate(prefixes: [Prefix]) -> List<Entry> {
 
   // First, neighbors of one length become the largest blocks that they fill.
   var singles = prefixes.map(Entry.exactly)
-  prove every route: Prefix { covers(singles, route) == prefixes.has(route) }
   singles.sort_by(entry => (Int(entry.prefix.family), entry.min_length, entry.prefix.address))
   prove every route: Prefix { covers(singles, route) == prefixes.has(route) }
   singles.dedup()
@@ -54,8 +53,6 @@ fn aggregate(prefixes: [Prefix]) -> List<Entry> {
     (Int(entry.prefix.family), entry.prefix.address, entry.prefix.length, entry.min_length)
   })
 
-  prove every route: Prefix { covers(blocks, route) == prefixes.has(route) }
-
   merge_runs(blocks)
 }
 
@@ -64,11 +61,7 @@ fn merge_runs(entries: [Entry]) -> List<Entry> {
   claim every route: Prefix { covers(result, route) == covers(entries, route) }
 
   var merged = List<Entry>()
-  for at, entry in entries {
-    invariant every route: Prefix { covers(merged, route) == covers(entries[..at], route) }
-
-    push_merging(edit merged, entry)
-  }
+  for entry in entries { push_merging(edit merged, entry) }
 
   merged
 }

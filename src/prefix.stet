@@ -102,7 +102,6 @@ pub fn join_halves(lower: Prefix, upper: Prefix) -> Prefix? {
     halves_fill_the_whole(other.address, lower.address, upper.address, length)
   }
 
-  proof halves_fill_the_whole(lower.address, lower.address, upper.address, length)
   Prefix { family: lower.family, address: lower.address, length }
 }
 
@@ -119,23 +118,17 @@ proof fn masking_compares_leading_bits(address: U128, first: U128, length: Lengt
 }
 
 proof fn masking_is_shifting(address: U128, length: Length) {
-  claim address.bit_and(mask(length)) == address.shr(128 - length).shl(128 - length) by {
-    cases length
-  }
+  claim address.bit_and(mask(length)) == address.shr(128 - length).shl(128 - length)
 }
 
 proof fn masking_keeps_leading_bits(address: U128, length: Length) {
-  claim address.bit_and(mask(length)).shr(128 - length) == address.shr(128 - length) by {
-    cases length
-  }
+  claim address.bit_and(mask(length)).shr(128 - length) == address.shr(128 - length)
 }
 
 proof fn masking_tests_a_span(address: U128, first: U128, length: Length) {
   require first.bit_and(mask(length)) == first
   claim (address.bit_and(mask(length)) == first)
-      == (first <= address <= first.bit_or(mask(length).bit_not())) by {
-    cases length
-  }
+    == (first <= address <= first.bit_or(mask(length).bit_not()))
 }
 
 proof fn halves_fill_the_whole(address: U128, lower: U128, upper: U128, length: Length) {

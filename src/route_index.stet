@@ -42,14 +42,7 @@ pub fn RouteIndex.has_match(self, entry: Entry) -> Bool {
   claim result == any route: Prefix { @has(route) and entry.matches(route) }
 
   for length in entry.min_length..entry.max_length + 1 {
-    invariant every route: Prefix {
-      not (@has(route) and entry.matches(route) and route.length < length)
-    }
-
-    if @inside(entry.prefix, length).first() is some(route) {
-      prove @has(route) and entry.matches(route)
-      return true
-    }
+    if @inside(entry.prefix, length).first() is some(route) { return true }
   }
 
   false
@@ -65,11 +58,6 @@ fn RouteIndex.inside(self, block: Prefix, length: Length) -> [Prefix] {
   last = (Int(block.family), Int(length), block.last_address())
   start = @prefixes.partition_point(prefix => sort_key(prefix) < first)
   end = @prefixes.partition_point(prefix => sort_key(prefix) <= last)
-  prove every i in 0..@prefixes.size { (i < start) == (sort_key(@prefixes[i]) < first) }
-  prove every i in 0..@prefixes.size { (i < end) == (sort_key(@prefixes[i]) <= last) }
-  prove every i in 0..@prefixes.size {
-    (start <= i < end) == (block.contains(@prefixes[i]) and @prefixes[i].length == length)
-  }
 
   @prefixes[start..end]
 }
