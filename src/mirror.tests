@@ -1,3 +1,4 @@
+import file_details
 import system { FakeDisk }
 import ./filter { listed }
 
@@ -81,6 +82,13 @@ test "only the files directly in a named source are read"
     with Fs, Disk, FileInfo, FileControl = disk_with_mirror() {
   expect filter_from_disk() == "10.0.0.0/24"
   expect Fs.changes_tried == 0
+}
+
+test "a link can't lead out of the mirror"
+    with Fs, Disk, FileInfo, FileControl = disk_with_mirror() {
+  Fs.write_file("elsewhere.db", "route: 192.0.2.0/24\norigin: AS1\n")
+  file_details.make_symlink("/here/elsewhere.db", "mirror/RIPE/link.db")
+  expect filter_from_disk() fails LoadError.unreadable(io.Error { reason: :denied, .. })
 }
 
 test "a failing disk gives the whole filter or none"
