@@ -1,6 +1,9 @@
 // Splits a registry's dump into objects, in the syntax of RFC 2622. It works on bytes, since dumps
 // mix Latin-1 and UTF-8 in their descriptions.
 
+const byte_order_mark = "\u{feff}"
+
+// Some mirrors mark a deleted object by renaming its class, as in `*xxte`.
 const name_characters =
   ascii_set_where(c => c is 'a'..='z' | 'A'..='Z' | '0'..='9' | '-' | '_' | '*')
 
@@ -18,9 +21,10 @@ pub data NotRpsl { line_number: Int }
 // Calls `visit` with each object in turn. One stray line fails the whole dump, since it may be part
 // of a list of members, or the DEL in a journal that says the next object is gone.
 pub fn each_object(dump: [u8], visit: fn(Object)) fails NotRpsl {
+  text = dump.strip_prefix(byte_order_mark) else dump
   var object = Object { line_number: 0, attributes: [] }
   var line_number = 0, next = 0, value_start = 0
-  for raw_line in dump.split('\n') {
+  for raw_line in text.split('\n') {
     start = next
     end = start + raw_line.size
     next = end + 1
@@ -35,13 +39,13 @@ pub fn each_object(dump: [u8], visit: fn(Object)) fails NotRpsl {
       continue
     } else if line[0] is ' ' | '\t' | '+' {
       edit continued = object.attributes.last() else fail NotRpsl { line_number }
-      continued.value = dump[value_start..end]
+      continued.value = text[value_start..end]
     } else {
       colon = line.skip(0, name_characters)
       if colon == 0 or line.get(colon) != ':' { fail NotRpsl { line_number } }
       if object.attributes.is_empty() { object.line_number = line_number }
       value_start = start + colon + 1
-      object.attributes.push(Attribute { name: line[..colon], value: dump[value_start..end] })
+      object.attributes.push(Attribute { name: line[..colon], value: text[value_start..end] })
     }
   }
 

@@ -29,6 +29,7 @@ test "a list can be repeated, continued and commented" {
 }
 
 expect members("# A header\n\nas-set: AS-A\nmembers: AS1\n\nEOF\n") == ["AS1"]
+expect members("\u{feff}as-set: AS-A\nmembers: AS1") == ["AS1"]
 expect members(concat(["as-set: AS-A\ndescr: Caf", [0xe9], "\nmembers: AS1"])) == ["AS1"]
 
 test "an object knows its class, its key and its line" {
