@@ -36,3 +36,7 @@
   it's no fault of the set's.
 - Loading fails on a source with no dumps and on a dump with no bytes, since that's what a failed
   download leaves. A dump that has only comments is fine.
+- A line of only spaces ends an object, as an empty one does. A line that says `EOF` does too.
+- Cycles that share a set are reported as one group of sets.
+- A list's name may have only ASCII letters, digits and `-_.:`.
+- Saving fails if the chosen file is a symbolic link, or its folder doesn't exist.

@@ -1,4 +1,104 @@
 # prefixfilter
 
 A Stet package that builds a customer's IPv4 and IPv6 prefix filter from a local mirror of a routing
-registry.
+registry. It follows their as-set or route-set down to the route objects, merges neighboring prefixes
+into entries with length ranges, and reports cycles and missing members.
+
+## Using it
+Add it with `stet add DIR net/prefixfilter`, and write `may use files` below its entry in
+package.stet. It can then reach only the folders that you hand it. If your program has a `limits`
+block, this example also needs `may read mirror` and `may edit filters` there.
+
+```stet
+import grants
+import net/prefixfilter { Mirror, MirrorFolder, Output, OutputFile }
+
+fn main() {
+  // Load once, with the most trusted source first, and then expand each customer's set.
+  mirror = MirrorFolder.new(grants.readable("mirror"))
+  registry = with Mirror = mirror { prefixfilter.load(["RIPE", "RADB"]) }
+  for place in registry.skipped { Console.print("skipped the object at {place}") }
+
+  expansion = registry.expand("AS-EXAMPLE")
+  for problem in expansion.problems { Console.print("{problem}") }
+
+  file = OutputFile.new(grants.writable("filters", new_files: :default), "example.conf")
+  with Output = file { prefixfilter.write(expansion.filter, "EXAMPLE") }
+}
+```
+
+With a copy of demo/mirror and a folder named filters, that prints
+
+    AS-EXAMPLE, AS-RESELLER refer to each other in a cycle
+    AS-RESELLER lists AS-CLOSED, which isn't registered
+
+and saves these commands, for Cisco IOS or FRR. A family with no prefixes gets a line that denies
+everything.
+
+    no ip prefix-list EXAMPLE
+    ip prefix-list EXAMPLE permit 192.0.2.0/24 le 25
+    ip prefix-list EXAMPLE permit 198.51.100.0/25
+    no ipv6 prefix-list EXAMPLE
+    ipv6 prefix-list EXAMPLE permit 2001:db8::/47 ge 48 le 48
+
+demo/main.stet does the same from a command line:
+
+    stet build demo/main.stet -o tmp/demo
+    tmp/demo AS-EXAMPLE RIPE RADB --mirror demo/mirror --out tmp
+
+| Call | What it does |
+|-|-|
+| `load(sources)` | Reads those sources through the `Mirror` port. It fails if any of their files can't be read or isn't RPSL. Malformed objects are left out, and listed in `skipped`. |
+| `registry.expand(set)` | Returns the `filter`, the `sets` that went into it, and their `problems`. It fails only if there's no such set. |
+| `write(filter, list_name)` | Saves `filter.commands(list_name)` through the `Output` port. `OutputFile` does that atomically, by way of a hidden file beside the chosen one. |
+| `filter.ipv4`, `filter.ipv6` | The entries, each with a `prefix`, a `min_length` and a `max_length`, for writing another router's syntax. |
+| `filter.permits(prefix)` | Says whether a route would get in. `Prefix.parse` makes a prefix. |
+| `Filter.of(prefixes)` | Aggregates prefixes of your own. The list is exact, but not always the shortest possible. |
+
+## The mirror
+The mirror has a folder for each source, with uncompressed RPSL dumps directly inside it. Every file
+there is read, apart from hidden ones and those whose names end in CURRENTSERIAL. Subfolders aren't.
+
+Route objects count from every source that you name, and a set comes from the first that has it. A
+prefix in a route-set counts only if it has a route object. NOTES.md has the finer rules.
+
+Update dumps by renaming finished files into place, since a dump that was cut short can look whole.
+Each is read into memory in turn. Making, loading and filtering a mirror of two million routes and
+65,000 sets takes about 4 seconds and 400 MB.
+
+## Testing your program
+A test that says `with prefixfilter` gets a fake mirror and a fake output. `Mirror.put(source, file,
+text)` adds any RPSL text.
+
+```stet
+test "the customer's route gets in" with prefixfilter {
+  Mirror.add_set("RIPE", "AS-EXAMPLE", ["AS64500"])
+  Mirror.add_route("RIPE", "192.0.2.0/24", "AS64500")
+  prefixfilter.write(prefixfilter.load(["RIPE"]).expand("AS-EXAMPLE").filter, "EXAMPLE")
+  expect Output.text is some(text) and text.contains("permit 192.0.2.0/24\n")
+}
+```
+
+## What's proved
+These start from the registry as it was loaded.
+- Expansion always ends, and visits exactly the sets that the top set reaches, once each.
+- The filter, length ranges included, permits exactly the registered prefixes that those sets name.
+  `Filter.of` permits exactly the prefixes that it's given.
+- Each entry's range lies between its prefix length and its family's maximum.
+- Every missing or unsupported member of those sets is reported as such, and no other member is.
+
+These are about the ports.
+- `load` asks only for the sources that you named, and never succeeds after a listing or a read has
+  failed.
+- `write` saves at most once, saves only the filter's commands, and succeeds only if they were saved.
+  `OutputFile` does nothing with files but save that text under its one name.
+
+## What's only tested
+- Turning dumps into a registry: which files are read, their syntax, `member-of`, and which source's
+  set counts. A slow model checks the way from route-sets' text to the filter.
+- Which sets are reported as a cycle, against a plain search.
+- That neighbors do get merged, and that no two entries overlap.
+- The text of the commands, against a model of a router. No real router has loaded them.
+- That a crash or a failing disk leaves the old filter or the new one.
+
+That no name or symbolic link leads out of the two folders is checked at run time, by Stet's `grants`.
