@@ -44,6 +44,13 @@ fn Registry.cycles(self, sets: [Text]) -> List<List<Text>> {
 }
 
 fn Registry.is_missing(self, member: Member) -> Bool {
+  claim result == @lacks(member)
+
+  // What's reported as missing never lets a route in.
+  claim if result {
+    every route: Prefix { not @names(member, route) }
+  }
+
   match member {
     :set(name) => not @has_set(name)
     :origin(number) => not @origins.has(number)
@@ -67,7 +74,13 @@ fn Registry.problem_with(self, listing: Listing) -> Problem? {
 spec fn Registry.reports_members(self, sets: [Text], problems: [Problem]) -> Bool {
   every listing: Listing {
     is_listed = sets.has(listing.set) and @members(listing.set).has(listing.member)
-    problems.has(:missing(listing)) == (is_listed and @is_missing(listing.member))
+    problems.has(:missing(listing)) == (is_listed and @lacks(listing.member))
       and problems.has(:unsupported(listing)) == (is_listed and listing.member is :unsupported(_))
   }
+}
+
+spec fn Registry.lacks(self, member: Member) -> Bool {
+  member is :set(name) and not @sets.has(name)
+    or member is :origin(number) and not @origins.has(number)
+    or member is :routes(_) and every route: Prefix { not @names(member, route) }
 }
