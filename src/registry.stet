@@ -1,6 +1,6 @@
 // Combines several sources, and answers what each member of a set stands for.
 
-part expansion, problems
+part combining, expansion, problems
 
 import graph
 import printf
@@ -8,7 +8,7 @@ import ./filter { Filter }
 import ./member { Member }
 import ./prefix { Prefix }
 import ./route_index { RouteIndex }
-import ./source { Place, Source }
+import ./source { Place, Route, Source }
 
 // The sets and routes of a mirror. Load it once, and use it for every customer.
 pub type Registry {
@@ -17,31 +17,6 @@ pub type Registry {
   routes: RouteIndex,
   // The route objects, sets and aut-nums that were left out as malformed or repeated.
   pub readonly skipped: List<Place>,
-}
-
-// Routes count from every source. A set comes from the first source that has one of its name, so
-// that nobody can add to it by registering that name in a less trusted one.
-pub fn combine(take sources: List<Source>) -> Registry {
-  var sets = Map<Text, List<Member>>(), origins = Map<u32, List<Prefix>>()
-  var prefixes = List<Prefix>(), skipped = List<Place>()
-  for source in take sources {
-    for name, members in source.sets() {
-      if not sets.has(name) { sets[name] = members }
-    }
-
-    for number in source.as_numbers {
-      if not origins.has(number) { origins[number] = [] }
-    }
-
-    for route in source.routes {
-      origins.get_or_insert(route.origin, []).push(route.prefix)
-      prefixes.push(route.prefix)
-    }
-
-    skipped.extend(source.skipped)
-  }
-
-  Registry { sets, origins, routes: RouteIndex.of(prefixes), skipped }
 }
 
 fn Registry.has_set(self, name: Str) -> Bool { @sets.has(name) }

@@ -16,6 +16,23 @@ test "a set comes from the first source that has it, and routes from all of them
   expect registry.prefixes_of(:routes(range("10.0.0.0/8^+"))) == both
 }
 
+test "an aut-num keeps its AS's routes, whichever source comes first" {
+  routed = source_of(["route: 10.0.0.0/24; origin: AS1"])
+  numbered = source_of(["aut-num: AS1"])
+  registry = combine(each([routed, numbered], [numbered, routed]))
+  expect registry.prefixes_of(:origin(1)) == [cidr("10.0.0.0/24")]
+}
+
+test "what each source skipped is listed" {
+  registry = combine([
+    source_of(["aut-num: 1"]),
+    source_of(["aut-num: AS2", "aut-num: 3"]),
+    source_of(["aut-num: AS4"]),
+  ])
+
+  expect registry.skipped.map(place => place.line_number) == [1, 3]
+}
+
 test "each set below the top is found once, whatever leads back to it" {
   registry = registry_of([
     "as-set: AS-ABOVE; members: AS-TOP",

@@ -78,25 +78,64 @@ fn Source.add_applicant(edit self, object: Object, member: Member, kind: SetKind
   }
 }
 
+// Whether this AS number has an aut-num or a route object.
+pub spec fn Source.has_as(self, number: u32) -> Bool {
+  @as_numbers.has(number) or any route in @routes { route.origin == number }
+}
+
+pub spec fn Source.has_set(self, name: Str) -> Bool { @set_objects.has(name) }
+
+// Whether this source's set lists the member, or the member asks to join and the set lets it.
+pub spec fn Source.has_member(self, name: Str, member: Member) -> Bool {
+  @set_objects.get(name) is some(set)
+    and (set.members.has(member)
+      or @applicants.get(name) is some(applicants) and set.lets_in(member, applicants))
+}
+
+spec fn SetObject.lets_in(self, member: Member, applicants: [Applicant]) -> Bool {
+  any applicant in applicants { applicant.member == member and @trusts(applicant) }
+}
+
+spec fn SetObject.trusts(self, applicant: Applicant) -> Bool {
+  any name in @trusted_maintainers { name == "ANY" or applicant.maintainers.has(name) }
+}
+
 // Returns each set's members, once each: those that it lists, and the applicants that it admits.
 // Applicants never cross sources, since a maintainer's name in another may belong to someone else.
 pub fn Source.sets(self) -> Map<Text, List<Member>> {
+  claim every name: Text { result.has(name) == @has_set(name) }
+  claim every name, members in result {
+    every member: Member { members.has(member) == @has_member(name, member) }
+  }
+
   var sets = Map<Text, List<Member>>()
   for name, set in @set_objects {
-    var members = Set.of(set.members)
-    if @applicants.get(name) is some(applicants) {
-      for applicant in applicants {
-        if set.admits(applicant) { members.add(applicant.member) }
-      }
-    }
-
-    sets[name] = members.keys()
+    sets[name] = set.members_with(if @applicants.get(name) is some(found) { found[..] } else { [] })
   }
 
   sets
 }
 
+fn SetObject.members_with(self, applicants: [Applicant]) -> List<Member> {
+  claim every member: Member {
+    result.has(member) == (@members.has(member) or @lets_in(member, applicants))
+  }
+
+  var members = Set.of(@members)
+  for at, applicant in applicants {
+    invariant every member: Member {
+      members.has(member) == (@members.has(member) or @lets_in(member, applicants[..at]))
+    }
+
+    if @admits(applicant) { members.add(applicant.member) }
+  }
+
+  members.keys()
+}
+
 fn SetObject.admits(self, applicant: Applicant) -> Bool {
+  claim result == @trusts(applicant)
+
   @trusted_maintainers.has("ANY")
     or applicant.maintainers.any(name => @trusted_maintainers.has(name))
 }
