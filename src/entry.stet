@@ -1,6 +1,6 @@
 // A prefix with a range of lengths, which is one line of a filter.
 
-import ./prefix { Length, Prefix, join_halves }
+import ./prefix { Length, Prefix, join_halves, spells_prefix }
 
 // Stands for every prefix inside `prefix` whose length is from `min_length` to `max_length`.
 pub type Entry {
@@ -26,9 +26,32 @@ pub fn Entry.exactly(prefix: Prefix) -> Entry {
   Entry { prefix, min_length: prefix.length, max_length: prefix.length }
 }
 
+// Whether the text is this entry's prefix, and then an operator that gives its lengths.
+pub spec fn spells_entry(text: [u8], entry: Entry) -> Bool {
+  (block, operator) = text.cut('^')
+  (own, longest) = (entry.prefix.length, entry.prefix.family.max_length)
+  spells_prefix(block, entry.prefix) and match operator {
+    none => entry.min_length == own and entry.max_length == own
+    some(range) if range == "-" => entry.min_length == own + 1 and entry.max_length == longest
+    some(range) if range == "+" => entry.min_length == own and entry.max_length == longest
+    some(range) => {
+      (low, high) = range.cut('-')
+      spells_length(low, entry.min_length) and spells_length(high else low, entry.max_length)
+    }
+  }
+}
+
+spec fn spells_length(text: [u8], length: Length) -> Bool {
+  text.size > 0
+    and (every digit in text { '0' <= digit <= '9' })
+    and value_of_digits(text, 10) == length
+}
+
 // Reads a prefix with an optional range operator from RFC 2622: ^- for its more specifics, ^+ for
 // those and itself, ^n for those of length n, and ^n-m for those of lengths n to m.
 pub fn Entry.parse(text: Str) -> Entry? {
+  claim every entry: Entry { (result == entry) == spells_entry(text, entry) }
+
   (block, operator) = text.cut('^')
   prefix = try Prefix.parse(block)
   longest = prefix.family.max_length
@@ -42,7 +65,11 @@ pub fn Entry.parse(text: Str) -> Entry? {
   }
 }
 
-fn parse_length(text: Str) -> Length? { Length.of(try Int.of(try text.to_u64())) }
+fn parse_length(text: Str) -> Length? {
+  claim every length: Length { (result == length) == spells_length(text, length) }
+
+  Length.of(try Int.of(try text.to_u64()))
+}
 
 fn Entry.ranging(prefix: Prefix, min_length: Int, max_length: Int) -> Entry? {
   if not (prefix.length <= min_length <= max_length <= prefix.family.max_length) { return none }

@@ -18,3 +18,5 @@ test "anything else is kept, to be reported" {
   text = each("AS4294967296", "AS", "AS+1", "64500", "AS1:AS2", "RS-A^+", "AS1^24", "10.1.0.0/8")
   expect Member.parse(text, :route_set) == :unsupported(text)
 }
+
+test "every AS number reads back" (number: u32) { expect parse_as_number("AS{number}") == number }

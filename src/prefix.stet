@@ -43,11 +43,29 @@ pub fn Prefix.around(family: Family, address: U128, length: Length) -> Prefix? {
   Prefix { family, address: address.bit_and(mask(length)), length }
 }
 
+// Whether the text is this prefix, as std's grammar for networks reads it.
+pub spec fn spells_prefix(text: [u8], prefix: Prefix) -> Bool {
+  text.has('/')
+    and addr.parsed_cidr(text) is some((first, length))
+    and addr.is_network_start(first, length)
+    and prefix.length == length
+    and match first {
+      :v4(bits) => prefix.family == :ipv4
+        and prefix.address.high == Int(bits) << 32
+        and prefix.address.low == 0
+      :v6(high, low) =>
+        prefix.family == :ipv6 and prefix.address.high == high and prefix.address.low == low
+    }
+}
+
 // Reads a prefix such as 192.0.2.0/24 or 2001:db8::/32. Returns none if it has no length, or has
 // bits set after it, since 10.1.0.0/8 could be a slip for a far smaller block.
 pub fn Prefix.parse(text: Str) -> Prefix? {
+  claim every prefix: Prefix { (result == prefix) == spells_prefix(text, prefix) }
+
   if not text.has('/') { return none }
   net = try addr.parse_net(text)
+  proof masking_keeps_a_network(net.first, net.prefix_length)
   match net.first {
     :v4(bits) => Prefix.around(:ipv4, U128 { high: u64(bits) << 32 }, net.prefix_length)
     :v6(high, low) => Prefix.around(:ipv6, U128 { high, low }, net.prefix_length)
@@ -137,6 +155,21 @@ proof fn halves_fill_the_whole(address: U128, lower: U128, upper: U128, length: 
   claim (address.bit_and(mask(length)) == lower)
       == (address.bit_and(mask(length + 1)) == lower
         or address.bit_and(mask(length + 1)) == upper) by {
+    cases length
+  }
+}
+
+proof fn masking_keeps_a_network(first: addr.Addr, length: Length) {
+  require addr.is_network_start(first, length)
+  claim if first is :v4(bits) {
+    U128 { high: u64(bits) << 32 }.bit_and(mask(length)) == U128 { high: u64(bits) << 32 }
+  } by {
+    cases length
+  }
+
+  claim if first is :v6(high, low) {
+    U128 { high, low }.bit_and(mask(length)) == U128 { high, low }
+  } by {
     cases length
   }
 }
