@@ -28,6 +28,10 @@ test "a list can be repeated, continued and commented" {
   expect members(dump) == ["AS1 AS2 AS3 AS4 AS5 AS6 AS7"]
 }
 
+test "a form feed is a space, on an attribute's line as on a comment's" {
+  expect members("as-set: AS-A\nmembers: AS1\u{c}\n\u{c}# AS90\n AS2") == ["AS1 AS2"]
+}
+
 expect members("# A header\n\nas-set: AS-A\nmembers: AS1\n\nEOF\n") == ["AS1"]
 expect members("\u{feff}as-set: AS-A\nmembers: AS1") == ["AS1"]
 expect members(concat(["as-set: AS-A\ndescr: Caf", [0xe9], "\nmembers: AS1"])) == ["AS1"]
