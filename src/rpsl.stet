@@ -1,7 +1,7 @@
 // Splits a registry's dump into objects, in the syntax of RFC 2622. It works on bytes, since dumps
 // mix Latin-1 and UTF-8 in their descriptions.
 
-part rpsl_grammar
+part rpsl_grammar, rpsl_lemmas
 
 const byte_order_mark = "\u{feff}"
 
@@ -18,38 +18,99 @@ pub type Object { pub readonly line_number: Int, attributes: List<Attribute> }
 // A line that's neither an attribute, a continuation of one, a comment nor blank.
 pub data NotRpsl { line_number: Int }
 
-// Calls `visit` with each object in turn. One stray line fails the whole dump, since it may be part
-// of a list of members, or the DEL in a journal that says the next object is gone.
-pub fn each_object(dump: [u8], visit: fn(Object)) fails NotRpsl {
-  text = dump.strip_prefix(byte_order_mark) else dump
-  var object = Object { line_number: 0, attributes: [] }
-  var line_number = 0, next = 0, value_start = 0
-  for raw_line in text.split('\n') {
+// Reads a dump's objects in turn. `object` is the latest, and `count` is how many there have been.
+pub type Reader {
+  text: [u8],
+  next: Size = 0,
+  line_number: Size = 0,
+  pub readonly count: Size = 0,
+  pub readonly object: Object = Object { line_number: 0, attributes: [] },
+}
+  claim starts_line(@text, @next, @line_number)
+  claim reading_of(@text.parts('\n')[..@line_number]) is some(reading)
+    and reading.objects().size == @count
+    and (reading.open is none or @next > @text.size)
+
+pub fn Reader.new(dump: [u8]) -> Reader {
+  claim result.objects() == objects_in(dump) and result.count == 0
+
+  Reader { text: dump.strip_prefix(byte_order_mark) else dump }
+}
+
+// All of the dump's objects, whether or not they've been read yet.
+pub spec fn Reader.objects(self) -> [Paragraph]? { (try reading_of(@text.parts('\n'))).objects() }
+
+// Moves to the next object, or returns false if there are no more. One stray line fails the whole
+// dump, since it may be part of a list of members, or the DEL in a journal that says the next
+// object is gone.
+pub fn Reader.advance(edit self) -> Bool fails NotRpsl {
+  claim @objects() == (old self).objects()
+  claim if fails { @objects() is none }
+  claim if succeeds and result { @count == old @count + 1 }
+  claim if succeeds and result and @objects() is some(objects) {
+    objects.get(old @count) == @object.written()
+  }
+
+  claim if succeeds and not result { @objects() is some(objects) and objects.size == old @count }
+
+  text = @text
+  spec lines = text.parts('\n')
+  var next = @next, line_number = @line_number, value_start = 0
+  @object.attributes.clear()
+  while next <= text.size {
+    invariant starts_line(text, next, line_number)
+    invariant reading_of(lines[..line_number]) is some(reading)
+      and reading.objects().size == @count + min(@object.attributes.size, 1)
+      and (@object.is_open_in(reading) or @object.attributes.size == 0 and next > text.size)
+    invariant if @object.attributes.last() is some(last) {
+      0 <= value_start < next and items_in(text[value_start..next - 1]) == items_in(last.value)
+    }
+
     start = next
-    end = start + raw_line.size
+    end = start + text[start..].find_or_end('\n')
+    proof the_next_line(text, start, line_number, end)
     next = end + 1
     line_number += 1
+    raw_line = text[start..end]
     line = raw_line.trim_end()
+    prove lines[..line_number][..line_number - 1] == lines[..line_number - 1]
+    proof ended_objects_stay(lines, line_number)
+    prove if not @object.attributes.is_empty() {
+      items_in(text[value_start..end])
+        == items_in(text[value_start..start - 1]) + continued_items(raw_line)
+    } by {
+      prove text[value_start..end] == text[value_start..start - 1] + ['\n'] + raw_line
+      a_line_adds_its_items(text[value_start..start - 1], raw_line)
+    }
 
     // Some registries end their dumps with EOF.
     if line.is_empty() or line == "EOF" {
-      if not object.attributes.is_empty() { visit(object) }
-      object.attributes.clear()
+      prove kind_of(raw_line) == :gap
+      if not @object.attributes.is_empty() { break }
     } else if line[0] == '%' or line.trim_start().starts_with("#") {
-      continue
+      prove kind_of(raw_line) == :comment
+      proof a_comment_has_no_items(raw_line)
     } else if line[0] is ' ' | '\t' | '+' {
-      edit continued = object.attributes.last() else fail NotRpsl { line_number }
+      prove kind_of(raw_line) == :continuation
+      edit continued = @object.attributes.last() else fail NotRpsl { line_number }
       continued.value = text[value_start..end]
     } else {
-      colon = line.skip(0, name_characters)
-      if colon == 0 or line.get(colon) != ':' { fail NotRpsl { line_number } }
-      if object.attributes.is_empty() { object.line_number = line_number }
+      colon = raw_line.skip(0, name_characters)
+      if colon == 0 or raw_line.get(colon) != ':' { fail NotRpsl { line_number } }
+      prove kind_of(raw_line) == :attribute and colon == raw_line.find_or_end(':')
+      if @object.attributes.is_empty() { @object.line_number = line_number }
       value_start = start + colon + 1
-      object.attributes.push(Attribute { name: line[..colon], value: text[value_start..end] })
+      prove text[value_start..end] == raw_line[colon + 1..]
+      proof parts_one(text[value_start..end], '\n')
+      prove items_in(text[value_start..end]) == items_on(raw_line[colon + 1..])
+      @object.attributes.push(Attribute { name: raw_line[..colon], value: text[value_start..end] })
     }
   }
 
-  if not object.attributes.is_empty() { visit(object) }
+  (@next, @line_number) = (next, line_number)
+  if @object.attributes.is_empty() { return false }
+  @count += 1
+  true
 }
 
 pub fn Object.has_class(self, class: Str) -> Bool {

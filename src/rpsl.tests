@@ -1,7 +1,7 @@
 // Returns the members of each object, as words.
 fn members(dump: [u8]) -> List<Text> {
-  var found = List<Text>()
-  each_object(dump, object => found.push(object.items("members").join(" ")))
+  var found = List<Text>(), reader = Reader.new(dump)
+  while reader.advance() { found.push(reader.object.items("members").join(" ")) }
   found
 }
 
@@ -37,16 +37,19 @@ expect members("\u{feff}as-set: AS-A\nmembers: AS1") == ["AS1"]
 expect members(concat(["as-set: AS-A\ndescr: Caf", [0xe9], "\nmembers: AS1"])) == ["AS1"]
 
 test "an object knows its class, its key and its line" {
-  var seen = 0
-  each_object("% A header\n\nRoute6: 2001:db8::/32\norigin: AS1\norigin: AS2\n", object => {
-    seen += 1
-    expect object.line_number == 3
-    expect object.has_class("route6") and not object.has_class(each("route", "origin"))
-    expect object.only_item("route6") == "2001:DB8::/32"
-    expect object.only_item("origin") is none and object.only_item("source") is none
-  })
+  var reader = Reader.new("% A header\n\nRoute6: 2001:db8::/32\norigin: AS1\norigin: AS2\n")
+  expect reader.advance()
+  object = reader.object
+  expect object.line_number == 3
+  expect object.has_class("route6") and not object.has_class(each("route", "origin"))
+  expect object.only_item("route6") == "2001:DB8::/32"
+  expect object.only_item("origin") is none and object.only_item("source") is none
+  expect not reader.advance()
+}
 
-  expect seen == 1
+test "an object that's marked as deleted is of no class that counts" {
+  var reader = Reader.new("*xxte: 10.0.0.0/8\norigin: AS1\n")
+  expect reader.advance() and not reader.object.has_class("route")
 }
 
 test "a stray line fails the dump" {

@@ -21,6 +21,61 @@ spec fn Field.items_if_named(self, name: [u8]) -> [[u8]] {
   if @name.equals_no_case_ascii(name) { @items } else { [] }
 }
 
+spec type LineKind = gap | comment | continuation | attribute | stray
+
+spec fn kind_of(line: [u8]) -> LineKind {
+  if line.trim_end().size == 0 or line.trim_end() == "EOF" { return :gap }
+  if line[0] == '%' or line.trim_end().trim_start().starts_with("#") { return :comment }
+  if line[0] is ' ' | '\t' | '+' { return :continuation }
+  if line.has(':') and is_name(line[..line.find_or_end(':')]) { :attribute } else { :stray }
+}
+
+spec fn is_name(name: [u8]) -> Bool {
+  name.size > 0 and every c in name { c.is_letter() or c.is_digit() or c is '-' | '_' | '*' }
+}
+
+// What some lines hold: the objects that have ended, and the one that the next line may add to.
+spec data Reading { ended: [Paragraph], open: Paragraph? }
+
+spec fn Reading.objects(self) -> [Paragraph] {
+  if @open is some(last) { @ended + [last] } else { @ended }
+}
+
+// Returns none if the line can't come next.
+spec fn Reading.after(self, line: [u8], line_number: Int) -> Reading? {
+  match kind_of(line) {
+    :gap => Reading { ended: @objects(), open: none }
+    :comment => self
+    :continuation => {
+      object = try @open
+      last = try object.fields.last()
+      longer = Field { ..last, items: last.items + continued_items(line) }
+      Reading {
+        ..self,
+        open: Paragraph { ..object, fields: object.fields[..object.fields.size - 1] + [longer] },
+      }
+    }
+    :attribute => {
+      object = @open else Paragraph { line_number, fields: [] }
+      colon = line.find_or_end(':')
+      field = Field { name: line[..colon], items: items_on(line[colon + 1..]) }
+      Reading { ..self, open: Paragraph { ..object, fields: object.fields + [field] } }
+    }
+    :stray => none
+  }
+}
+
+spec fn reading_of(lines: [[u8]]) -> Reading? {
+  line = lines.last() else return Reading { ended: [], open: none }
+  (try reading_of(lines[..lines.size - 1])).after(line, lines.size)
+}
+
+// The objects in a dump, or none if it isn't RPSL.
+pub spec fn objects_in(dump: [u8]) -> [Paragraph]? {
+  text = dump.strip_prefix("\u{feff}") else dump
+  (try reading_of(text.parts('\n'))).objects()
+}
+
 // The items before any comment, in upper case.
 spec fn items_on(line: [u8]) -> [[u8]] {
   words = line.cut('#').0.split_where(c => c == ',' or c.is_space())

@@ -34,11 +34,12 @@ pub fn Source.new(name: Str) -> Source { Source { name } }
 // Registries hold some old objects that are malformed. Those register nothing, so they're listed in
 // `skipped`, where failing would keep every other customer from getting a filter.
 pub fn Source.add_dump(edit self, file: Str, dump: [u8]) fails NotRpsl {
-  rpsl.each_object(dump, object => {
-    if not @add_object(object) {
-      @skipped.push(Place { source: @name, file, line_number: object.line_number })
+  var reader = rpsl.Reader.new(dump)
+  while reader.advance() {
+    if not @add_object(reader.object) {
+      @skipped.push(Place { source: @name, file, line_number: reader.object.line_number })
     }
-  })
+  }
 }
 
 // Returns false if the object is of a class that filters depend on, but can't be used.
