@@ -1,9 +1,13 @@
 // Collects the sets and routes of one source, such as RIPE or RADB, from its dumps.
 
+part objects, source_lemmas
+
 import ./entry { Entry }
-import ./member { Member, SetKind, kind_of_set, parse_as_number }
-import ./prefix { Prefix }
-import ./rpsl { NotRpsl, Object }
+import ./member {
+  Member, SetKind, kind_of_set, names_set, parse_as_number, spells_as, spells_member,
+}
+import ./prefix { Prefix, spells_prefix }
+import ./rpsl { NotRpsl, Object, Paragraph }
 
 pub data Route { prefix: Prefix, origin: u32 }
 
@@ -44,38 +48,94 @@ pub fn Source.add_dump(edit self, file: Str, dump: [u8]) fails NotRpsl {
 
 // Returns false if the object is of a class that filters depend on, but can't be used.
 fn Source.add_object(edit self, object: Object) -> Bool {
+  spec written = object.written()
+
+  claim @name == old @name and @skipped == old @skipped
+  claim every route: Route {
+    @routes.has(route) == ((old @routes).has(route) or registers(written, route))
+  }
+
+  claim every number: u32 {
+    @as_numbers.has(number) == ((old @as_numbers).has(number) or declares(written, number))
+  }
+
+  claim adds_set(old @set_objects, @set_objects, written)
+  claim every name: Text, member: Member, maintainer: Text {
+    has_applicant(@applicants, name, member, maintainer)
+      == (has_applicant(old @applicants, name, member, maintainer)
+        or applies(written, name, member, maintainer))
+  }
+
+  claim result
+    == not (is_malformed(written)
+      or any name: Text { defines(written, name) and (old self).has_set(name) })
+
   if object.has_class("route") or object.has_class("route6") {
     route = parse_route(object) else return false
     @routes.push(route)
-    @add_applicant(object, :routes(Entry.exactly(route.prefix)), :route_set)
+    add_applicant(edit @applicants, object, :routes(Entry.exactly(route.prefix)), :route_set)
   } else if object.has_class("aut-num") {
     number = as_number(object, "aut-num") else return false
     @as_numbers.push(number)
-    @add_applicant(object, :origin(number), :as_set)
+    add_applicant(edit @applicants, object, :origin(number), :as_set)
   } else if SetKind.all.first_where(kind => object.has_class(kind.class)) is some(kind) {
-    return @add_set(object, kind)
+    return add_set(edit @set_objects, object, kind)
   }
 
   true
 }
 
-fn Source.add_set(edit self, object: Object, kind: SetKind) -> Bool {
+fn add_set(edit sets: Map<Text, SetObject>, object: Object, kind: SetKind) -> Bool {
+  proved require object.written().has_class(kind.class)
+  claim adds_set(old sets, sets, object.written())
+  claim result == any name: Text { defines(object.written(), name) and not (old sets).has(name) }
+
   name = object.only_item(kind.class) else return false
-  if kind_of_set(name) != kind or @set_objects.has(name) { return false }
+  if kind_of_set(name) != kind or sets.has(name) { return false }
+  sets[name] = parse_set(object, kind)
+  true
+}
+
+fn parse_set(object: Object, kind: SetKind) -> SetObject {
+  proved require object.written().has_class(kind.class)
+  claim result.is_written_as(object.written())
+
   items = object.items("members") + object.items("mp-members")
-  @set_objects[name] = SetObject {
+  SetObject {
     members: items.map(item => Member.parse(item, kind)),
     trusted_maintainers: Set.of(object.items("mbrs-by-ref")),
   }
-
-  true
 }
 
-fn Source.add_applicant(edit self, object: Object, member: Member, kind: SetKind) {
+fn add_applicant(
+  edit applicants: Map<Text, List<Applicant>>,
+  object: Object,
+  joining: Member,
+  kind: SetKind,
+) {
+  spec written = object.written()
+
+  claim every name: Text, member: Member, maintainer: Text {
+    has_applicant(applicants, name, member, maintainer)
+      == (has_applicant(old applicants, name, member, maintainer)
+        or written.items("member-of").has(name)
+          and names_set(name, kind)
+          and member == joining
+          and (maintainer == "ANY" or written.items("mnt-by").has(maintainer)))
+  }
+
   names = object.items("member-of").filter(name => kind_of_set(name) == kind)
-  for name in names {
-    @applicants.get_or_insert(name, [])
-      .push(Applicant { member, maintainers: object.items("mnt-by") })
+  for at, set in names {
+    invariant every name: Text, member: Member, maintainer: Text {
+      has_applicant(applicants, name, member, maintainer)
+        == (has_applicant(old applicants, name, member, maintainer)
+          or names[..at].has(name)
+            and member == joining
+            and (maintainer == "ANY" or written.items("mnt-by").has(maintainer)))
+    }
+
+    applicants.get_or_insert(set, [])
+      .push(Applicant { member: joining, maintainers: object.items("mnt-by") })
   }
 }
 
@@ -142,6 +202,9 @@ fn SetObject.admits(self, applicant: Applicant) -> Bool {
 }
 
 fn parse_route(object: Object) -> Route? {
+  proved require object.written().has_class("route") or object.written().has_class("route6")
+  claim every route: Route { (result == route) == registers(object.written(), route) }
+
   is_ipv6 = object.has_class("route6")
   prefix = try Prefix.parse(try object.only_item(if is_ipv6 { "route6" } else { "route" }))
   if is_ipv6 != (prefix.family == :ipv6) { return none }
@@ -149,5 +212,9 @@ fn parse_route(object: Object) -> Route? {
 }
 
 fn as_number(object: Object, attribute: Str) -> u32? {
+  claim every number: u32 {
+    (result == number) == (object.written().items(attribute) is [item] and spells_as(item, number))
+  }
+
   parse_as_number(try object.only_item(attribute))
 }

@@ -27,16 +27,25 @@ test "routes, sets and AS numbers are kept, and other classes ignored" {
   expect source.skipped.is_empty()
 }
 
+test "an AS number keeps all 32 of its bits" {
+  number: u32 = each(0, 65535, 65536, 65537, 4294967295)
+  source = source_of(["route: 192.0.2.0/24; origin: AS{number}", "aut-num: AS{number}"])
+  expect source.routes == [Route { prefix: cidr("192.0.2.0/24"), origin: number }]
+  expect source.as_numbers == [number]
+}
+
 test "a malformed object registers nothing, and its place is listed" {
   malformed = each(
     "route: 10.1.0.0/8; origin: AS1",
     "route: 10.0.0.0/8",
+    "route: 10.0.0.0/8; origin: AS4294967297",
     "route: 10.0.0.0/8; origin: AS1; origin: AS2",
     "route: 2001:db8::/32; origin: AS1",
     "route6: 10.0.0.0/8; origin: AS1",
     "aut-num: 64500",
     "as-set: RS-A",
     "as-set: AS1",
+    "as-set: AS-A AS-B",
   )
 
   source = source_of(["mntner: MNT-A", malformed])
