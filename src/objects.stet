@@ -56,3 +56,92 @@ spec fn is_malformed(object: Paragraph) -> Bool {
     or (object.has_class("as-set") or object.has_class("route-set"))
       and (every name: Text { not defines(object, name) })
 }
+
+// A file of a source, and the bytes that were read from it.
+pub data Dump { file: Text, bytes: List<u8> }
+
+// An object, and the file that it's in.
+pub spec data Filed { file: Text, object: Paragraph }
+
+pub spec fn Dump.objects(self) -> [Filed] {
+  (rpsl.objects_in(@bytes) else []).map(object => Filed { file: @file, object })
+}
+
+// Whether the source holds all that its dumps say, and nothing else.
+pub spec fn holds_its_dumps(source: Source) -> Bool {
+  source.holds(source.dumps.flat_map(dump => dump.objects()))
+}
+
+spec fn Source.holds(self, objects: [Filed]) -> Bool {
+  @holds_routes(objects)
+    and @holds_sets(objects)
+    and @holds_applicants(objects)
+    and @holds_skipped(objects)
+}
+
+spec fn Source.holds_routes(self, objects: [Filed]) -> Bool {
+  (every route: Route {
+    @routes.has(route) == any filed in objects { registers(filed.object, route) }
+  })
+    and every number: u32 {
+      @as_numbers.has(number) == any filed in objects { declares(filed.object, number) }
+    }
+}
+
+// Of two sets with one name, the first counts.
+spec fn Source.holds_sets(self, objects: [Filed]) -> Bool {
+  (every name: Text { @has_set(name) == is_defined(objects, name) }) and every name: Text {
+    every at, filed in objects {
+      if defines(filed.object, name) and not is_defined(objects[..at], name) {
+        @set_objects.get(name) is some(set) and set.is_written_as(filed.object)
+      }
+    }
+  }
+}
+
+spec fn is_defined(objects: [Filed], name: Text) -> Bool {
+  any filed in objects { defines(filed.object, name) }
+}
+
+spec fn Source.holds_applicants(self, objects: [Filed]) -> Bool {
+  every name: Text, member: Member, maintainer: Text {
+    has_applicant(@applicants, name, member, maintainer)
+      == any filed in objects { applies(filed.object, name, member, maintainer) }
+  }
+}
+
+spec fn Source.holds_skipped(self, objects: [Filed]) -> Bool {
+  every place: Place {
+    @skipped.has(place)
+      == (place.source == @name and any at, filed in objects {
+        place.file == filed.file
+          and place.line_number == filed.object.line_number
+          and is_left_out(filed.object, objects[..at])
+      })
+  }
+}
+
+spec fn is_left_out(object: Paragraph, earlier: [Filed]) -> Bool {
+  is_malformed(object) or any name: Text { defines(object, name) and is_defined(earlier, name) }
+}
+
+// A set has the members that its first object lists, and those that ask to join and are trusted.
+pub proof fn members_are_as_written(source: Source, name: Text, member: Member, at: Int) {
+  spec objects = source.dumps.flat_map(dump => dump.objects())
+
+  require holds_its_dumps(source), 0 <= at < objects.size
+  require defines(objects[at].object, name), not is_defined(objects[..at], name)
+
+  claim source.has_member(name, member)
+    == (lists(objects[at].object, member) or any maintainer: Text {
+      objects[at].object.items("mbrs-by-ref").has(maintainer)
+        and any filed in objects { applies(filed.object, name, member, maintainer) }
+    })
+
+  prove source.set_objects.get(name) is some(set) and set.is_written_as(objects[at].object)
+  prove source.has_member(name, member)
+    == (source.set_objects[name].members.has(member) or any maintainer: Text {
+      source.set_objects[name].trusted_maintainers.has(maintainer)
+        and has_applicant(source.applicants, name, member, maintainer)
+    })
+}

@@ -25,7 +25,8 @@ type SetObject { members: List<Member>, trusted_maintainers: Set<Text> }
 type Applicant { member: Member, maintainers: List<Text> }
 
 pub type Source {
-  name: Text,
+  pub readonly name: Text,
+  pub readonly dumps: ProofOnly<List<Dump>> = proof_only([]),
   set_objects: Map<Text, SetObject> = Map(),
   applicants: Map<Text, List<Applicant>> = Map(),
   pub readonly routes: List<Route> = [],
@@ -33,42 +34,63 @@ pub type Source {
   pub readonly skipped: List<Place> = [],
 }
 
-pub fn Source.new(name: Str) -> Source { Source { name } }
+pub fn Source.new(name: Str) -> Source {
+  claim result.name == name and result.dumps.size == 0 and holds_its_dumps(result)
+
+  Source { name }
+}
 
 // Registries hold some old objects that are malformed. Those register nothing, so they're listed in
 // `skipped`, where failing would keep every other customer from getting a filter.
 pub fn Source.add_dump(edit self, file: Str, dump: [u8]) fails NotRpsl {
+  proved require holds_its_dumps(self)
+  claim fails == (rpsl.objects_in(dump) is none)
+  claim @name == old @name
+  claim if succeeds { @dumps == old @dumps + [Dump { file, bytes: dump }] }
+
+  claim if succeeds { holds_its_dumps(self) }
+
+  spec earlier = @dumps.flat_map(it => it.objects())
+  spec added = Dump { file, bytes: dump }.objects()
   var reader = rpsl.Reader.new(dump)
-  while reader.advance() {
-    if not @add_object(reader.object) {
-      @skipped.push(Place { source: @name, file, line_number: reader.object.line_number })
+  loop {
+    invariant @name == old @name and identical(@dumps, old @dumps)
+    invariant reader.objects() == rpsl.objects_in(dump)
+    invariant if reader.objects() is not none {
+      reader.count <= added.size and @holds(earlier + added[..reader.count])
     }
+
+    spec done = earlier + added.first_items(reader.count)
+    if not reader.advance() { break }
+    spec before = self
+    @add_or_skip(file, reader.object)
+    prove if reader.objects() is not none { @holds(earlier + added[..reader.count]) } by {
+      prove earlier + added[..reader.count]
+        == done + [Filed { file, object: reader.object.written() }]
+      one_more_object(before, self, done, Filed { file, object: reader.object.written() })
+    }
+  }
+
+  prove @holds(earlier + added)
+  @dumps = proof_only(@dumps + [Dump { file, bytes: dump }])
+  prove @dumps.flat_map(it => it.objects()) == earlier + added
+}
+
+fn Source.add_or_skip(edit self, file: Str, object: Object) {
+  claim @name == old @name and identical(@dumps, old @dumps)
+  claim adds(old self, self, object.written())
+  claim adds_skipped(old self, self, Filed { file, object: object.written() })
+
+  if not @add_object(object) {
+    @skipped.push(Place { source: @name, file, line_number: object.line_number })
   }
 }
 
 // Returns false if the object is of a class that filters depend on, but can't be used.
 fn Source.add_object(edit self, object: Object) -> Bool {
-  spec written = object.written()
-
-  claim @name == old @name and @skipped == old @skipped
-  claim every route: Route {
-    @routes.has(route) == ((old @routes).has(route) or registers(written, route))
-  }
-
-  claim every number: u32 {
-    @as_numbers.has(number) == ((old @as_numbers).has(number) or declares(written, number))
-  }
-
-  claim adds_set(old @set_objects, @set_objects, written)
-  claim every name: Text, member: Member, maintainer: Text {
-    has_applicant(@applicants, name, member, maintainer)
-      == (has_applicant(old @applicants, name, member, maintainer)
-        or applies(written, name, member, maintainer))
-  }
-
-  claim result
-    == not (is_malformed(written)
-      or any name: Text { defines(written, name) and (old self).has_set(name) })
+  claim @name == old @name and identical(@dumps, old @dumps) and @skipped == old @skipped
+  claim adds(old self, self, object.written())
+  claim result == not (old self).refuses(object.written())
 
   if object.has_class("route") or object.has_class("route6") {
     route = parse_route(object) else return false

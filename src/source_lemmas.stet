@@ -33,3 +33,48 @@ spec fn has_applicant(
     applicant.member == member and (maintainer == "ANY" or applicant.maintainers.has(maintainer))
   }
 }
+
+// Whether `after` is `before` with all that the object says.
+spec fn adds(before: Source, after: Source, object: Paragraph) -> Bool {
+  (every route: Route {
+    after.routes.has(route) == (before.routes.has(route) or registers(object, route))
+  })
+    and (every number: u32 {
+      after.as_numbers.has(number) == (before.as_numbers.has(number) or declares(object, number))
+    })
+    and adds_set(before.set_objects, after.set_objects, object)
+    and every name: Text, member: Member, maintainer: Text {
+      has_applicant(after.applicants, name, member, maintainer)
+        == (has_applicant(before.applicants, name, member, maintainer)
+          or applies(object, name, member, maintainer))
+    }
+}
+
+spec fn Source.refuses(self, object: Paragraph) -> Bool {
+  is_malformed(object) or any name: Text { defines(object, name) and @has_set(name) }
+}
+
+spec fn adds_skipped(before: Source, after: Source, filed: Filed) -> Bool {
+  every place: Place {
+    after.skipped.has(place)
+      == (before.skipped.has(place)
+        or before.refuses(filed.object)
+          and place.source == before.name
+          and place.file == filed.file
+          and place.line_number == filed.object.line_number)
+  }
+}
+
+proof fn one_more_object(before: Source, after: Source, objects: [Filed], filed: Filed) {
+  require before.holds(objects), after.name == before.name
+  require adds(before, after, filed.object), adds_skipped(before, after, filed)
+  claim after.holds(objects + [filed])
+
+  longer = objects + [filed]
+  prove every at in 0..objects.size + 1 { longer[..at] == objects[..at] }
+  prove after.holds_routes(longer)
+  prove after.holds_applicants(longer)
+  prove after.holds_sets(longer)
+  prove before.refuses(filed.object) == is_left_out(filed.object, objects)
+  prove after.holds_skipped(longer)
+}
