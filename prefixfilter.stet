@@ -12,7 +12,8 @@ import ./src/filter
 import ./src/member
 import ./src/prefix
 import ./src/registry
-import ./src/source { Source }
+import ./src/rpsl
+import ./src/source { Route, Source }
 
 pub type BadListName = filter.BadListName
 pub type Entry = entry.Entry

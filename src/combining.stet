@@ -59,6 +59,11 @@ spec fn are_origins_of(origins: Map<u32, List<Prefix>>, sources: [Source]) -> Bo
     }
 }
 
+// Whether a set that lists the route's origin gets its prefix.
+pub spec fn has_route_object(registry: Registry, route: Route) -> Bool {
+  registry.names(:origin(route.origin), route.prefix)
+}
+
 spec fn has_route(origins: Map<u32, List<Prefix>>, route: Route) -> Bool {
   origins.get(route.origin) is some(prefixes) and prefixes.has(route.prefix)
 }

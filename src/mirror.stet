@@ -41,19 +41,108 @@ pub fn load(sources: [Str]) -> Registry fails LoadError uses Mirror {
     every Mirror.read(_, _) returned answer { answer is :ok(_) }
   }
 
+  // The registry is made of every dump of every source, in the caller's order.
+  claim if succeeds {
+    any loaded: List<Source> {
+      are_loaded(sources, loaded) and registry.is_made_of(result, loaded)
+    }
+  }
+
+  // It fails for no reason but a bad request or a bad mirror.
+  claim succeeds
+    == (sources.size > 0
+      and (every name in sources { FileName.of(name) is not none })
+      and is_mirror_sound())
+
+  // No route that was read is lost, and no AS gets a route that isn't its own.
+  claim if succeeds {
+    every route: Route {
+      registry.has_route_object(result, route) == was_registered(route)
+    }
+  }
+
   if sources.is_empty() { fail :no_sources }
   var loaded = List<Source>()
-  for name in sources { loaded.push(load_source(name)) }
+  for at, name in sources {
+    invariant are_loaded(sources[..at], loaded) and is_mirror_sound()
+    invariant every earlier in sources[..at] { FileName.of(earlier) is not none }
+    invariant every route: Route {
+      was_registered(route) == any earlier in loaded { earlier.routes.has(route) }
+    }
+
+    loaded.push(load_source(name))
+  }
+
   registry.combine(loaded)
 }
 
+spec fn are_loaded(names: [Str], sources: [Source]) -> Bool {
+  sources.size == names.size
+    and every at, loaded in sources { loaded.name == names[at] and is_whole(loaded) }
+}
+
+// Whether the source has each dump that the mirror listed for it, in order of name, and holds just
+// what they say.
+spec fn is_whole(loaded: Source) -> Bool {
+  (any Mirror.list(name) returned :ok(files) {
+    name == loaded.name and are_dumps_among(loaded.dumps.map(dump => dump.file), files)
+  })
+    and (every dump in loaded.dumps { was_read(loaded.name, dump) })
+    and source.holds_its_dumps(loaded)
+}
+
+spec fn are_dumps_among(dumps: [Text], files: [Text]) -> Bool {
+  dumps.size > 0 and (every i in 1..dumps.size { dumps[i - 1] <= dumps[i] }) and every file: Text {
+    dumps.has(file) == (files.has(file) and not is_passed_over(file))
+  }
+}
+
+spec fn is_passed_over(file: Text) -> Bool {
+  file.size > 0 and file[0] == '.' or file.ends_with("CURRENTSERIAL")
+}
+
+spec fn was_read(source_name: Str, dump: source.Dump) -> Bool {
+  dump.bytes.size > 0
+    and rpsl.objects_in(dump.bytes) is not none
+    and any Mirror.read(name, file) returned :ok(bytes) {
+      name == source_name and file == dump.file and bytes == dump.bytes
+    }
+}
+
+// Whether each listing so far had a dump in it, and each read gave RPSL text.
+spec fn is_mirror_sound() -> Bool {
+  (every Mirror.list(_) returned answer {
+    answer is :ok(files) and any file in files { not is_passed_over(file) }
+  })
+    and every Mirror.read(_, _) returned answer {
+      answer is :ok(dump) and dump.size > 0 and rpsl.objects_in(dump) is not none
+    }
+}
+
+// Whether a file that's been read has a route object for this prefix and origin.
+spec fn was_registered(route: Route) -> Bool {
+  any Mirror.read(_, _) returned :ok(dump) { source.has_route_object(dump, route) }
+}
+
 fn load_source(name: Str) -> Source fails LoadError {
+  claim if succeeds { result.name == name and is_whole(result) }
+  claim succeeds == (FileName.of(name) is not none and is_mirror_sound())
+  claim if succeeds {
+    every route: Route { result.routes.has(route) == was_registered(route) }
+  }
+
   if FileName.of(name) is none { fail :bad_source_name(name) }
   files = list_files(name).filter(is_dump).sorted()
   if files.is_empty() { fail :empty(name) }
 
   var loaded = Source.new(name)
-  for file in files {
+  for at, file in files {
+    invariant loaded.name == name and source.holds_its_dumps(loaded)
+    invariant loaded.dumps.map(dump => dump.file) == files[..at]
+    invariant every dump in loaded.dumps { was_read(name, dump) }
+    invariant is_mirror_sound()
+    invariant every route: Route { loaded.routes.has(route) == was_registered(route) }
+
     dump = read_file(name, file)
     if dump.is_empty() { fail :empty("{name}/{file}") }
     loaded.add_dump(file, dump) catch e {
@@ -67,6 +156,8 @@ fn load_source(name: Str) -> Source fails LoadError {
 // Hidden files are transfers in progress, and registries publish a serial number beside their
 // dumps.
 fn is_dump(file: Text) -> Bool {
+  claim result == not is_passed_over(file)
+
   not file.starts_with(".") and not file.ends_with("CURRENTSERIAL")
 }
 

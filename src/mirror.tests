@@ -27,6 +27,28 @@ test "hidden files and serial numbers aren't read" {
   expect Mirror.read.calls.size == 1
 }
 
+test "every dump of a source is read" {
+  Mirror.add_set("RIPE", "AS-A", ["AS1"])
+  for index in 0..16 {
+    Mirror.put("RIPE", "{index}.db", "route: 10.0.{index}.0/24\norigin: AS1\n")
+  }
+
+  expect listed(load(["RIPE"]).expand("AS-A").filter) == "10.0.0.0/20^24-24"
+}
+
+test "dumps are read in order of name, however they're listed" {
+  Mirror.put("RIPE", "b.db", "as-set: AS-A\n")
+  Mirror.put("RIPE", "a.db", "as-set: AS-A\n")
+  expect load(["RIPE"]).skipped.map(place => "{place}") == ["RIPE/b.db:1"]
+}
+
+test "a compressed dump beside a plain one fails the load" {
+  (file, start) = each(("r.gz", "\u{1f}\u{8b}\u{8}"), ("r.bz2", "BZh91AY&SY"), ("r.zip", "PK\u{3}"))
+  Mirror.add_set("RIPE", "AS-A", ["AS1"])
+  Mirror.put("RIPE", file, start)
+  expect load(["RIPE"]) fails :not_rpsl(Place { source: "RIPE", file, line_number: 1 })
+}
+
 test "a source is one folder of the mirror" {
   name = each("", ".", "..", "../secrets", "/etc", "RIPE/old")
   expect load([name]) fails :bad_source_name(_)
@@ -43,9 +65,15 @@ test "a source that's absent or empty fails the load" {
   expect load(["RIPE", "RADB"]) fails :empty("RADB/radb.db")
 }
 
+test "a source that can't be listed fails the load" {
+  Mirror.add_set("RIPE", "AS-A", [])
+  Mirror.list.answer_next(each(:failed(:denied), :timed_out, :canceled, :malformed))
+  expect load(["RIPE"]) fails :unreadable(io.Error { path: "RIPE", .. })
+}
+
 test "a file that can't be read fails the load" {
   Mirror.add_set("RIPE", "AS-A", [])
-  Mirror.read.answer_next(each(:failed(:denied), :timed_out, :malformed))
+  Mirror.read.answer_next(each(:failed(:denied), :timed_out, :canceled, :malformed))
   expect load(["RIPE"]) fails :unreadable(io.Error { path: "RIPE/objects.db", .. })
 }
 

@@ -67,6 +67,10 @@ pub spec fn Dump.objects(self) -> [Filed] {
   (rpsl.objects_in(@bytes) else []).map(object => Filed { file: @file, object })
 }
 
+pub spec fn has_route_object(dump: [u8], route: Route) -> Bool {
+  any object in rpsl.objects_in(dump) else [] { registers(object, route) }
+}
+
 // Whether the source holds all that its dumps say, and nothing else.
 pub spec fn holds_its_dumps(source: Source) -> Bool {
   source.holds(source.dumps.flat_map(dump => dump.objects()))

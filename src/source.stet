@@ -49,6 +49,11 @@ pub fn Source.add_dump(edit self, file: Str, dump: [u8]) fails NotRpsl {
   claim if succeeds { @dumps == old @dumps + [Dump { file, bytes: dump }] }
 
   claim if succeeds { holds_its_dumps(self) }
+  claim if succeeds {
+    every route: Route {
+      @routes.has(route) == ((old @routes).has(route) or has_route_object(dump, route))
+    }
+  }
 
   spec earlier = @dumps.flat_map(it => it.objects())
   spec added = Dump { file, bytes: dump }.objects()
