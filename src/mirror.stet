@@ -192,11 +192,26 @@ pub fn MirrorFolder.new(take folder: grants.Readable) -> MirrorFolder { MirrorFo
 
 pub MirrorFolder is Mirror {
   fn list(self, source_name: Str) -> Mirror.list uses files.read {
+    claim before grants.Readable.list(_, name) { name == source_name }
+    claim never uses files except [grants.Readable.list]
+    claim if result is :ok(files) {
+      any grants.Readable.list(_, _) returned found {
+        every file: Text {
+          files.has(file)
+            == any item in found { item.name == file and item.stat.kind is not :folder }
+        }
+      }
+    }
+
     entries = @folder.list(source_name) catch e { return :failed(e.reason) }
     :ok(entries.filter(item => item.stat.kind != :folder).map(item => item.name))
   }
 
   fn read(self, source_name: Str, file: Str) -> Mirror.read uses files.read {
+    claim before grants.Readable.read(_, name) { name == source_name + "/" + file }
+    claim never uses files except [grants.Readable.read]
+    claim if result is :ok(dump) { grants.Readable.read returned dump }
+
     :ok(@folder.read("{source_name}/{file}") catch e { return :failed(e.reason) })
   }
 }

@@ -119,6 +119,14 @@ test "a link can't lead out of the mirror"
   expect filter_from_disk() fails LoadError.unreadable(io.Error { reason: :denied, .. })
 }
 
+test "a link to a dump in the mirror is read, and a broken one fails the load"
+    with Fs, Disk, FileInfo, FileControl = disk_with_mirror() {
+  file_details.make_symlink("old/routes.db", "mirror/RIPE/link.db")
+  expect filter_from_disk() == "10.0.0.0/23^24-24"
+  file_details.make_symlink("old/gone.db", "mirror/RIPE/broken.db")
+  expect filter_from_disk() fails LoadError.unreadable(io.Error { reason: :missing, .. })
+}
+
 test "a failing disk gives the whole filter or none"
     with Fs, Disk, FileInfo, FileControl = disk_with_mirror() {
   simulate(() => {

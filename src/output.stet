@@ -35,6 +35,7 @@ pub OutputFile is Output {
   fn save(self, text: Str) -> Output.save uses files {
     claim before grants.Writable.save(_, name, data) { name == @name and data == text.bytes }
     claim never uses files except [grants.Writable.save]
+    claim (result is :saved) == (grants.Writable.save returned _)
 
     @folder.save(@name, text) catch e { return :failed(e) }
     :saved

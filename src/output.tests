@@ -1,3 +1,4 @@
+import file_details
 import sim
 import system { FakeDisk }
 import ./prefix { cidr }
@@ -42,6 +43,17 @@ test "only the chosen file changes" {
 
 test "a name can't lead out of the folder" {
   expect write_to(each("../cust.conf", "/tmp/cust.conf", "")) fails io.Error { .. }
+  expect Fs.files == disk_with_filters().files
+}
+
+test "a symbolic link isn't written through" {
+  file_details.make_symlink("other.conf", "filters/link.conf")
+  expect write_to("link.conf") fails io.Error { .. }
+  expect Fs.files == disk_with_filters().files
+}
+
+test "a folder that doesn't exist isn't made" {
+  expect write_to("new/cust.conf") fails io.Error { .. }
   expect Fs.files == disk_with_filters().files
 }
 
