@@ -37,6 +37,7 @@
 - Loading fails on a source with no dumps and on a dump with no bytes, since that's what a failed
   download leaves. A dump that has only comments is fine.
 - A line of only spaces ends an object, as an empty one does. A line that says `EOF` does too.
+- Lines end in LF or CR LF. A dump that has a CR and no LF fails the load.
 - Cycles that share a set are reported as one group of sets.
 - A list's name may have only ASCII letters, digits and `-_.:`.
 - Saving fails if the chosen file is a symbolic link, or its folder doesn't exist.

@@ -82,6 +82,11 @@ test "a file that isn't RPSL fails the load, and says where" {
   expect load(["RIPE"]) fails :not_rpsl(Place { source: "RIPE", file: "journal", line_number: 3 })
 }
 
+test "a dump whose lines end in CR alone isn't taken for one long comment" {
+  Mirror.put("RIPE", "ripe.db", "% A header\r\rroute: 10.0.0.0/8\rorigin: AS1\r")
+  expect load(["RIPE"]) fails :not_rpsl(Place { source: "RIPE", file: "ripe.db", line_number: 1 })
+}
+
 test "malformed objects are listed, and the rest are loaded" {
   Mirror.add_route("RIPE", "10.0.0.0/24", "AS1")
   Mirror.add_route("RIPE", "10.1.0.0/8", "AS1")

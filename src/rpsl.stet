@@ -31,9 +31,12 @@ pub type Reader {
     and reading.objects().size == @count
     and (reading.open is none or @next > @text.size)
 
-pub fn Reader.new(dump: [u8]) -> Reader {
-  claim result.objects() == objects_in(dump) and result.count == 0
+// Fails if the dump's lines end in CR alone, since all of it could then pass for one comment.
+pub fn Reader.new(dump: [u8]) -> Reader fails NotRpsl {
+  claim if fails { objects_in(dump) is none }
+  claim if succeeds { result.objects() == objects_in(dump) and result.count == 0 }
 
+  if not dump.has('\n') and dump.has('\r') { fail NotRpsl { line_number: 1 } }
   Reader { text: dump.strip_prefix(byte_order_mark) else dump }
 }
 

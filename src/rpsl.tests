@@ -33,6 +33,7 @@ test "a form feed is a space, on an attribute's line as on a comment's" {
 }
 
 expect members("# A header\n\nas-set: AS-A\nmembers: AS1\n\nEOF\n") == ["AS1"]
+expect members("as-set: AS-A\ndescr: A stray \r in a line\nmembers: AS1") == ["AS1"]
 expect members("\u{feff}as-set: AS-A\nmembers: AS1") == ["AS1"]
 expect members(concat(["as-set: AS-A\ndescr: Caf", [0xe9], "\nmembers: AS1"])) == ["AS1"]
 
