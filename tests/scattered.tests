@@ -1,0 +1,180 @@
+// Scatters objects of every kind over several sources and files, and compares what's reported with
+// a slow model. It shares nothing with the code or its claims, so it would notice a slip in both.
+
+import prefixfilter { Mirror, Prefix }
+
+with prefixfilter
+
+type Pair = Int where 0 <= it < 2
+type Trio = Int where 0 <= it < 3
+
+// The first two AS numbers have the same low 16 bits.
+const as_names: List<Text> = ["AS1", "AS65537", "AS4200000000"]
+const blocks: List<Text> = ["10.0.0.0/24", "10.0.1.0/24", "2001:db8::/32"]
+const set_names: List<Text> = ["RS-TOP", "AS-A", "AS1:AS-B"]
+
+type Item = set(Trio) | origin(Trio) | block(Trio) | absent_set
+
+// The Pair of a route or an aut-num is its maintainer, and that of a set is the one that it trusts.
+type Body = route(Trio, Trio, Pair) | aut_num(Trio, Pair) | set(Trio, List<Item>, Pair?) | malformed
+
+data Placed { source: Trio, file: Trio, body: Body }
+
+fn Item.written(self) -> Text {
+  match self {
+    :set(set) => set_names[set]
+    :origin(origin) => as_names[origin]
+    :block(block) => blocks[block]
+    :absent_set => "AS-GONE"
+  }
+}
+
+// Every route and aut-num asks to join every set.
+fn Body.written(self) -> Text {
+  joins = "member-of: {set_names.join(", ")}\nmnt-by: MNT-"
+  match self {
+    :route(block, origin, maintainer) => {
+      class = if block == 2 { "route6" } else { "route" }
+      "{class}: {blocks[block]}\norigin: {as_names[origin]}\n{joins}{maintainer}"
+    }
+    :aut_num(origin, maintainer) => "aut-num: {as_names[origin]}\n{joins}{maintainer}"
+    :set(set, items, trusted) => {
+      class = if set == 0 { "route-set" } else { "as-set" }
+      members = items.map(item => item.written().lower_ascii()).join(", # A comment\n  ")
+      by_ref = if trusted is some(maintainer) { "\nmbrs-by-ref: MNT-{maintainer}" } else { "" }
+      "{class}: {set_names[set]}\nmembers: {members}{by_ref}"
+    }
+    :malformed => "route: 10.0.0.1/24\norigin: AS1"
+  }
+}
+
+// Writes the objects, which are in the order that they'll be read. Returns where the unusable ones
+// are.
+fn put_in_mirror(objects: [Placed]) -> List<Text> {
+  var skipped = List<Text>()
+  for source in 0..3 {
+    var defined = Set<Int>()
+    for file in 0..3 {
+      var dump = "% A header\n\n"
+      for object in objects.filter(it => it.source == source and it.file == file) {
+        if object.body is :malformed or object.body is :set(set, _, _) and not defined.add(set) {
+          skipped.push("S{source}/{file}.db:{dump.count("\n") + 1}")
+        }
+
+        dump.add("{object.body.written()}\n\n")
+      }
+
+      Mirror.put("S{source}", "{file}.db", dump)
+    }
+  }
+
+  skipped
+}
+
+// Returns none if no source has the set.
+fn members_of(objects: [Placed], set: Int) -> List<Item>? {
+  first = try objects.first_where(it => it.body is :set(defined, _, _) and defined == set)
+  :set(_, listed, trusted) = first.body else panic("it's a set")
+  var members = listed
+  for object in objects.filter(it => it.source == first.source) {
+    match object.body {
+      :route(block, _, maintainer) if set == 0 and trusted == maintainer =>
+        members.push(:block(block))
+      :aut_num(origin, maintainer) if set > 0 and trusted == maintainer =>
+        members.push(:origin(origin))
+      else => {}
+    }
+  }
+
+  Set.of(members).keys()
+}
+
+fn is_allowed(set: Int, item: Item) -> Bool {
+  set == 0 or item is not :block(_) and item != :set(0)
+}
+
+// Whether one set leads to another that exists, in at least one step and at most `steps`.
+fn reaches(objects: [Placed], from: Int, to: Int, steps: Int = 3) -> Bool {
+  steps > 0
+    and members_of(objects, to) is not none
+    and (members_of(objects, from) else []).any(item => {
+      is_allowed(from, item)
+        and item is :set(next)
+        and (next == to or reaches(objects, next, to, steps - 1))
+    })
+}
+
+fn lets_in(objects: [Placed], item: Item, wanted: Trio) -> Bool {
+  objects.any(it => {
+    it.body is :route(block, origin, _)
+      and block == wanted
+      and (item == :origin(origin) or item == :block(block))
+  })
+}
+
+fn exists(objects: [Placed], item: Item) -> Bool {
+  objects.any(it => match it.body {
+    :route(block, origin, _) => item == :origin(origin) or item == :block(block)
+    :aut_num(origin, _) => item == :origin(origin)
+    :set(set, _, _) => item == :set(set)
+    :malformed => false
+  })
+}
+
+fn problems_in(objects: [Placed], sets: [Int]) -> List<Text> {
+  var problems = List<Text>()
+  for set in sets {
+    cycle = sets.filter(other => reaches(objects, set, other) and reaches(objects, other, set))
+    if not cycle.is_empty() {
+      problems.push_unique(cycle.map(it => set_names[it]).sorted().join(" "))
+    }
+
+    for item in members_of(objects, set) else [] {
+      listing = "{set_names[set]} lists {item.written()}"
+      if not is_allowed(set, item) {
+        problems.push("{listing.upper_ascii()} unsupported")
+      } else if not exists(objects, item) {
+        problems.push("{listing.upper_ascii()} missing")
+      }
+    }
+  }
+
+  problems
+}
+
+fn summary(problem: prefixfilter.Problem) -> Text {
+  match problem {
+    :cycle(sets) => sets.sorted().join(" ")
+    :missing(it) => "{it.set} lists {it.member}".upper_ascii() + " missing"
+    :unsupported(it) => "{it.set} lists {it.member}".upper_ascii() + " unsupported"
+  }
+}
+
+test "a scattered mirror gives the model's filters, problems and skipped objects" (
+  drawn: List<Placed>,
+) {
+  objects = drawn.sorted_by(it => (it.source, it.file))
+  skipped = put_in_mirror(objects)
+  registry = prefixfilter.load(["S0", "S1", "S2"])
+  expect registry.skipped.map(place => "{place}") == skipped
+
+  all: List<Int> = [0, 1, 2]
+  for top in all {
+    if members_of(objects, top) is none {
+      expect registry.expand(set_names[top]) fails prefixfilter.UnknownSet { .. }
+      continue
+    }
+
+    expansion = registry.expand(set_names[top])
+    sets = all.filter(set => set == top or reaches(objects, top, set))
+    expect expansion.sets.sorted() == sets.map(set => set_names[set]).sorted()
+    expect expansion.problems.map(summary).sorted() == problems_in(objects, sets).sorted()
+
+    items =
+      sets.flat_map(set => (members_of(objects, set) else []).filter(it => is_allowed(set, it)))
+    for block in 0..3 {
+      route = Prefix.parse(blocks[block]) else panic("not a prefix")
+      expect expansion.filter.permits(route) == items.any(item => lets_in(objects, item, block))
+    }
+  }
+}
