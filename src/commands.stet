@@ -16,6 +16,17 @@ const name_characters =
 
 // Returns the commands that replace a router's IPv4 and IPv6 lists of this name with the filter.
 pub fn Filter.commands(self, list_name: Str) -> Text fails BadListName {
+  claim succeeds
+    == (list_name.size > 0 and every c in list_name.bytes {
+      c.is_letter() or c.is_digit() or c is '-' | '_' | '.' | ':'
+    })
+
+  claim if succeeds {
+    result
+      == replacing("ip prefix-list " + list_name, @ipv4, "0.0.0.0/0 le 32")
+        + replacing("ipv6 prefix-list " + list_name, @ipv6, "::/0 le 128")
+  }
+
   if list_name.is_empty() or list_name.skip(0, name_characters) < list_name.size {
     fail BadListName { name: list_name }
   }
@@ -25,8 +36,13 @@ pub fn Filter.commands(self, list_name: Str) -> Text fails BadListName {
 }
 
 fn list_commands(list: Str, entries: [Entry], everything: Str) -> Text {
+  claim result == replacing(list, entries, everything)
+
   var commands = "no {list}\n"
-  for entry in entries {
+  for at, entry in entries {
+    invariant commands
+      == "no " + list + "\n" + entries[..at].flat_map(earlier => permitting(list, earlier))
+
     commands.add("{list} permit {entry.prefix}{length_range(entry)}\n")
   }
 
@@ -37,9 +53,34 @@ fn list_commands(list: Str, entries: [Entry], everything: Str) -> Text {
 
 // Routers refuse a `ge` or an `le` that's equal to the prefix's own length.
 fn length_range(entry: Entry) -> Text {
+  claim result == range_words(entry)
+
   if entry.min_length > entry.prefix.length {
     return " ge {entry.min_length} le {entry.max_length}"
   }
 
   if entry.max_length > entry.prefix.length { " le {entry.max_length}" } else { "" }
+}
+
+// The commands that empty a list, and then permit each entry, or deny everything if there are none.
+spec fn replacing(list: [u8], entries: [Entry], everything: [u8]) -> [u8] {
+  "no "
+    + list
+    + "\n"
+    + if entries.size == 0 {
+      list + " deny " + everything + "\n"
+    } else {
+      entries.flat_map(entry => permitting(list, entry))
+    }
+}
+
+spec fn permitting(list: [u8], entry: Entry) -> [u8] {
+  list + " permit " + entry.prefix.text() + range_words(entry) + "\n"
+}
+
+// Each end of the range is written unless it's the prefix's own length.
+spec fn range_words(entry: Entry) -> [u8] {
+  own = entry.prefix.length
+  (if entry.min_length == own { "" } else { " ge " + signed_decimal(entry.min_length) })
+    + (if entry.max_length == own { "" } else { " le " + signed_decimal(entry.max_length) })
 }

@@ -25,11 +25,15 @@ pub Prefix is Equal
 
 pub Prefix is Shown {
   fn text(self) -> Text {
+    claim spells_prefix(result, self)
+
     first: addr.Addr = match @family {
       :ipv4 => :v4(u32(@address.high >> 32))
       :ipv6 => :v6(@address.high, @address.low)
     }
 
+    proof a_prefix_starts_a_network(self, first)
+    proof a_network_reads_back(first, @length)
     "{first}/{@length}"
   }
 }
@@ -172,4 +176,30 @@ proof fn masking_keeps_a_network(first: addr.Addr, length: Length) {
   } by {
     cases length
   }
+}
+
+proof fn a_prefix_starts_a_network(prefix: Prefix, first: addr.Addr) {
+  require match first {
+    :v4(bits) => prefix.family == :ipv4 and bits == prefix.address.high >> 32
+    :v6(high, low) => prefix.family == :ipv6 and prefix.address == U128 { high, low }
+  }
+
+  claim addr.is_network_start(first, prefix.length) by { cases prefix.length }
+  claim if first is :v4(bits) {
+    prefix.address.high == Int(bits) << 32 and prefix.address.low == 0
+  } by {
+    cases prefix.length
+  }
+}
+
+proof fn a_network_reads_back(first: addr.Addr, length: Length) {
+  spec text = addr.text_of(first) + "/" + signed_decimal(length)
+
+  claim text.has('/') and addr.parsed_cidr(text) == some((first, Int(length)))
+
+  addr.text_round_trip(first)
+  addr.address_characters(addr.text_of(first), first)
+  prove not addr.text_of(first).has('/')
+  prove text.cut('/').0 == addr.text_of(first) and text.cut('/').1 == signed_decimal(length)
+  prove signed_decimal(length).parse_digits(10) == length
 }
