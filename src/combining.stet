@@ -11,6 +11,8 @@ pub fn combine(take sources: List<Source>) -> Registry {
   var prefixes = List<Prefix>(), skipped = List<Place>()
   for at, source in take sources {
     invariant are_sets_of(sets, (old sources)[..at])
+
+    // What the earlier sources gave an AS number outlasts the later ones.
     invariant are_origins_of(origins, (old sources)[..at])
     invariant every prefix: Prefix {
       prefixes.has(prefix) == has_prefix((old sources)[..at], prefix)
@@ -134,13 +136,5 @@ fn add_prefixes(edit prefixes: List<Prefix>, source: Source) {
       == ((old prefixes).has(prefix) or any route in source.routes { route.prefix == prefix })
   }
 
-  for at, route in source.routes {
-    invariant every prefix: Prefix {
-      prefixes.has(prefix)
-        == ((old prefixes).has(prefix)
-          or any earlier in source.routes[..at] { earlier.prefix == prefix })
-    }
-
-    prefixes.push(route.prefix)
-  }
+  for route in source.routes { prefixes.push(route.prefix) }
 }

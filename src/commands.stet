@@ -39,10 +39,7 @@ fn list_commands(list: Str, entries: [Entry], everything: Str) -> Text {
   claim result == replacing(list, entries, everything)
 
   var commands = "no {list}\n"
-  for at, entry in entries {
-    invariant commands
-      == "no " + list + "\n" + entries[..at].flat_map(earlier => permitting(list, earlier))
-
+  for entry in entries {
     commands.add("{list} permit {entry.prefix}{length_range(entry)}\n")
   }
 

@@ -45,7 +45,6 @@ fn aggregate(prefixes: [Prefix]) -> List<Entry> {
   singles.sort_by(entry => (Int(entry.prefix.family), entry.min_length, entry.prefix.address))
   prove every route: Prefix { covers(singles, route) == prefixes.has(route) }
   singles.dedup()
-  prove every route: Prefix { covers(singles, route) == prefixes.has(route) }
   var blocks = merge_runs(singles)
 
   // Then a block that's filled at several consecutive lengths becomes one entry.

@@ -65,7 +65,6 @@ pub fn load(sources: [Str]) -> Registry fails LoadError uses Mirror {
   var loaded = List<Source>()
   for at, name in sources {
     invariant are_loaded(sources[..at], loaded) and is_mirror_sound()
-    invariant every earlier in sources[..at] { FileName.of(earlier) is not none }
     invariant every route: Route {
       was_registered(route) == any earlier in loaded { earlier.routes.has(route) }
     }

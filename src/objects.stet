@@ -142,7 +142,6 @@ pub proof fn members_are_as_written(source: Source, name: Text, member: Member, 
         and any filed in objects { applies(filed.object, name, member, maintainer) }
     })
 
-  prove source.set_objects.get(name) is some(set) and set.is_written_as(objects[at].object)
   prove source.has_member(name, member)
     == (source.set_objects[name].members.has(member) or any maintainer: Text {
       source.set_objects[name].trusted_maintainers.has(maintainer)

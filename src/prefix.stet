@@ -167,14 +167,10 @@ proof fn masking_keeps_a_network(first: addr.Addr, length: Length) {
   require addr.is_network_start(first, length)
   claim if first is :v4(bits) {
     U128 { high: u64(bits) << 32 }.bit_and(mask(length)) == U128 { high: u64(bits) << 32 }
-  } by {
-    cases length
   }
 
   claim if first is :v6(high, low) {
     U128 { high, low }.bit_and(mask(length)) == U128 { high, low }
-  } by {
-    cases length
   }
 }
 
@@ -198,8 +194,5 @@ proof fn a_network_reads_back(first: addr.Addr, length: Length) {
   claim text.has('/') and addr.parsed_cidr(text) == some((first, Int(length)))
 
   addr.text_round_trip(first)
-  addr.address_characters(addr.text_of(first), first)
   prove not addr.text_of(first).has('/')
-  prove text.cut('/').0 == addr.text_of(first) and text.cut('/').1 == signed_decimal(length)
-  prove signed_decimal(length).parse_digits(10) == length
 }

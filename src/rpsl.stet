@@ -128,9 +128,7 @@ pub fn Object.items(self, name: Str) -> List<Text> {
   claim result == @written().items(name)
 
   var items = List<Text>()
-  for at, attribute in @attributes {
-    invariant items == @written().fields[..at].flat_map(field => field.items_if_named(name))
-
+  for attribute in @attributes {
     if attribute.name.equals_no_case_ascii(name) { add_items(edit items, attribute.value) }
   }
 
@@ -151,8 +149,6 @@ fn add_items(edit items: List<Text>, value: [u8]) {
   var is_continuation = false
   spec lines = value.parts('\n')
   for line in value.split('\n') {
-    invariant _rest.remaining().size <= lines.size
-      and _rest.remaining() == lines[lines.size - _rest.remaining().size..]
     invariant is_continuation == (_rest.remaining().size < lines.size)
     invariant if is_continuation {
       items

@@ -9,8 +9,6 @@ spec fn Object.is_open_in(self, reading: Reading) -> Bool {
 proof fn a_line_adds_its_items(value: [u8], line: [u8]) {
   require not line.has('\n')
   claim items_in(value + ['\n'] + line) == items_in(value) + continued_items(line)
-
-  parts_join(value, '\n', line)
 }
 
 proof fn a_comment_has_no_items(line: [u8]) {
@@ -20,7 +18,6 @@ proof fn a_comment_has_no_items(line: [u8]) {
   if line[0] != '%' {
     at = line.trim_end().size - line.trim_end().trim_start().size
     prove at < line.size and line[at] == '#' and every i in 0..at { line[i].is_space() }
-    prove line.cut('#').0 == line[..at]
     spaces_have_no_words(line[..at])
   }
 }

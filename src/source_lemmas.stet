@@ -74,7 +74,5 @@ proof fn one_more_object(before: Source, after: Source, objects: [Filed], filed:
   prove every at in 0..objects.size + 1 { longer[..at] == objects[..at] }
   prove after.holds_routes(longer)
   prove after.holds_applicants(longer)
-  prove after.holds_sets(longer)
-  prove before.refuses(filed.object) == is_left_out(filed.object, objects)
   prove after.holds_skipped(longer)
 }
