@@ -14,7 +14,7 @@ pub UnknownSet is Shown {
 
 // Builds the filter for an as-set or a route-set. An unknown set fails, and doesn't give an empty
 // filter, since a slip in its name would then drop all of the customer's routes.
-pub fn Registry.expand(self, top_set: Str) -> Expansion fails UnknownSet {
+pub fn Registry.expand(self, top_set: Str) -> Expansion fails UnknownSet uses nothing {
   claim fails == not @has_set(top_set.upper_ascii())
   claim if succeeds { @reaches_exactly(top_set.upper_ascii(), result.sets) }
   claim if succeeds {

@@ -22,6 +22,14 @@ test "an AS with an aut-num and no routes isn't missing" {
   expect problems_of("AS-A", ["as-set: AS-A; members: AS1", "aut-num: AS1"]).is_empty()
 }
 
+test "AS-ANY and RS-ANY don't let everything in" {
+  name = each("AS-ANY", "RS-ANY")
+  objects: List<Text> = ["route-set: RS-A; members: {name}", "route: 10.0.0.0/24; origin: AS1"]
+  expansion = registry_of(objects.map(object => object[..])).expand("RS-A")
+  expect expansion.filter == Filter.of([])
+  expect expansion.problems == [:missing(Listing { set: "RS-A", member: :set(name) })]
+}
+
 test "an unsupported member is reported, and adds nothing" {
   objects: List<Str> = [
     "as-set: AS-A; members: 10.0.0.0/24 AS1^24",
