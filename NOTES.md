@@ -10,6 +10,10 @@
   as one that can't be expanded, and adds nothing.
 - **What format is the mirror in?** The spec doesn't say. It's read as RPSL text (RFC 2622 and
   4012), which is what the registries publish.
+- **Should a dump with nothing that a filter can use fail the load?** Registries publish files of
+  only contacts or only comments, so it doesn't. But a failed download that looks like RPSL, such as
+  the one line `404: Not Found`, then loads too, and so does a dump that was cut short. Rule 6 can't
+  cover those unless the mirror also has sizes or checksums.
 - **What format is the filter written in?** The spec doesn't say. It's written as `ip prefix-list`
   and `ipv6 prefix-list` commands, as Cisco IOS and FRR take them.
 

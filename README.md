@@ -80,25 +80,57 @@ test "the customer's route gets in" with prefixfilter {
 ```
 
 ## What's proved
-These start from the registry as it was loaded.
+From the mirror to the registry:
+- `load` asks only for the sources that you named. It reads every file that's listed for them, apart
+  from hidden ones and serial numbers.
+- It succeeds exactly when there's a source, each has a plain folder name and a dump, and every dump
+  can be read, isn't empty and is RPSL.
+- Every object in every dump is read, with all of its lines. Prefixes, ranges, AS numbers and set
+  names mean what they spell.
+- An AS has exactly the prefixes of the well-formed route objects that name it as their origin, in
+  any of the sources.
+- A set comes from the first source that has it. Its members are exactly those that it lists, and
+  those that it admits by `member-of` from that source.
+- `skipped` has the place of each malformed route object, aut-num or set, and of each set that its
+  source already had, and no others.
+
+From the registry to the filter:
 - Expansion always ends, and visits exactly the sets that the top set reaches, once each.
 - The filter, length ranges included, permits exactly the registered prefixes that those sets name.
   `Filter.of` permits exactly the prefixes that it's given.
 - Each entry's range lies between its prefix length and its family's maximum.
 - Every missing or unsupported member of those sets is reported as such, and no other member is.
 
-These are about the ports.
-- `load` asks only for the sources that you named, and never succeeds after a listing or a read has
-  failed.
+From the filter to the file:
+- The commands clear each family's list, and then permit each entry's own prefix and range, or deny
+  everything if there are none. A list's name is refused exactly when it's empty or has a character
+  that NOTES.md doesn't allow.
 - `write` saves at most once, saves only the filter's commands, and succeeds only if they were saved.
-  `OutputFile` does nothing with files but save that text under its one name.
+
+On disk:
+- `MirrorFolder` does nothing with files but list a source's folder and read the file that's asked
+  for. It leaves out only subfolders, and passes on each file's bytes as they were read.
+- `OutputFile` does nothing with files but save the text under its one name, and says that it's saved
+  only if that succeeded.
+
+## Where the proofs stop
+- "RPSL" and "well-formed" mean what src/rpsl_grammar.stet and src/objects.stet say, along with the
+  `spells_` definitions that they use. Nothing proves that those match the RFCs, and no real
+  registry's dump has been tried.
+- They take the mirror's answers as given. A dump that was cut short, or a wrong file that happens to
+  be RPSL, isn't noticed.
+- They rely on Stet's own libraries, for addresses, sorting and files. A `Mirror` or an `Output` of
+  your own isn't covered.
+- They're about calls that return. Only expansion and `Filter.of` are proved to end, and nothing is
+  proved about panics, time or memory.
 
 ## What's only tested
-- Turning dumps into a registry: which files are read, their syntax, `member-of`, and which source's
-  set counts. A slow model checks the way from route-sets' text to the filter.
+- That the definitions above say what was meant, by examples and by two slow models that go from
+  dumps' text to filters. One also checks the problems and `skipped`.
 - Which sets are reported as a cycle, against a plain search.
+- That each problem is reported only once, the order of `skipped`, and which error a failed load gives.
 - That neighbors do get merged, and that no two entries overlap.
-- The text of the commands, against a model of a router. No real router has loaded them.
+- What the commands mean, against a model of a router. No real router has loaded them.
 - That a crash or a failing disk leaves the old filter or the new one.
 
 That no name or symbolic link leads out of the two folders is checked at run time, by Stet's `grants`.
