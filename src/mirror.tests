@@ -132,6 +132,13 @@ test "a link to a dump in the mirror is read, and a broken one fails the load"
   expect filter_from_disk() fails LoadError.unreadable(io.Error { reason: :missing, .. })
 }
 
+test "a dump that stops in the middle of a line fails the load"
+    with Fs, Disk, FileInfo, FileControl = disk_with_mirror() {
+  // The whole line was `members: AS10`, and AS1 is someone else.
+  Fs.write_file("mirror/RIPE/sets.db", "as-set: AS-A\nmembers: AS1")
+  expect filter_from_disk() fails LoadError(_)
+}
+
 test "a failing disk gives the whole filter or none"
     with Fs, Disk, FileInfo, FileControl = disk_with_mirror() {
   simulate(() => {
