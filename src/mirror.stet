@@ -108,13 +108,15 @@ spec fn was_read(source_name: Str, dump: source.Dump) -> Bool {
     }
 }
 
-// Whether each listing so far had a dump in it, and each read gave RPSL text.
+// Whether each listing so far had a dump in it, and each read gave whole lines of RPSL text.
 spec fn is_mirror_sound() -> Bool {
   (every Mirror.list(_) returned answer {
     answer is :ok(files) and any file in files { not is_passed_over(file) }
   })
     and every Mirror.read(_, _) returned answer {
-      answer is :ok(dump) and dump.size > 0 and rpsl.objects_in(dump) is not none
+      answer is :ok(dump)
+        and (dump.last() == '\n' or dump.ends_with("\nEOF"))
+        and rpsl.objects_in(dump) is not none
     }
 }
 

@@ -1,0 +1,78 @@
+// Damages a good dump in the ways that a transfer or an editor can. The customer must never get
+// someone else's route, and mustn't lose one of their own in silence if the damage can be seen.
+
+import prefixfilter { Mirror }
+
+with prefixfilter
+
+// Each of the customer's AS numbers and sets has a name that starts with a stranger's.
+const whole = """
+  % A header
+
+  route:   192.0.2.0/24
+  origin:  AS645
+
+  as-set:  AS-SUB
+  members: AS645
+
+  as-set:  AS-SUBNET
+  remarks: A reseller
+  members: AS64501
+
+  route-set:   RS-OTHER
+  members:     AS645
+  mbrs-by-ref: ANY
+
+  route-set:   RS-TOP
+  members:     AS64500,
+               AS-SUBNET
+  mbrs-by-ref: MNT-A
+
+  aut-num: AS64500
+
+  route:   10.0.0.0/24
+  origin:  AS64500
+
+  route6:  2001:db8::/32
+  origin:  AS64501
+
+  mntner:  MNT-A
+  mnt-by:  MNT-A
+
+  route:     10.0.2.0/24
+  origin:    AS64502
+  member-of: RS-TOP
+  mnt-by:    MNT-A
+
+  route:     198.51.100.0/24
+  origin:    AS645001
+  member-of: RS-TOP
+  mnt-by:    MNT-AB
+
+  EOF
+
+  """
+
+const own_prefixes: List<Text> = ["10.0.0.0/24", "10.0.2.0/24", "2001:db8::/32"]
+
+type Outcome = refused | exact | shorter_with_skipped | shorter | wider
+
+fn outcome_of(dump: [u8]) -> Outcome {
+  Mirror.put("RIPE", "ripe.db", "")
+  Mirror.read.answer_next(:ok(copy dump))
+  registry = prefixfilter.load(["RIPE"]) catch _ { return :refused }
+  filter = (registry.expand("RS-TOP") catch _ { return :refused }).filter
+  entries: List<Text> = (filter.ipv4 + filter.ipv6).map(entry => "{entry}")
+  if entries == own_prefixes { return :exact }
+  if entries.any(entry => not own_prefixes.has(entry)) { return :wider }
+  if registry.skipped.is_empty() { :shorter } else { :shorter_with_skipped }
+}
+
+expect outcome_of(whole) == :exact
+
+test "wherever a dump is cut, no stranger gets in, and only a cut between lines can go unseen" {
+  kept = whole[..each(1..whole.size)]
+  outcome = outcome_of(kept)
+  expect outcome != :wider
+  expect kept.ends_with("\n") or outcome is :refused | :exact
+}
