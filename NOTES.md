@@ -40,6 +40,7 @@
   it's no fault of the set's.
 - Loading fails on a source with no dumps and on a dump with no bytes, since that's what a failed
   download leaves. A dump that has only comments is fine.
+- Loading fails on a dump whose last line has no line break, unless that line is `EOF`.
 - A line of only spaces ends an object, as an empty one does. A line that says `EOF` does too.
 - Lines end in LF or CR LF. A dump that has a CR and no LF fails the load.
 - Cycles that share a set are reported as one group of sets.

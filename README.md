@@ -48,7 +48,7 @@ demo/main.stet does the same from a command line:
 
 | Call | What it does |
 |-|-|
-| `load(sources)` | Reads those sources through the `Mirror` port. It fails if any of their files can't be read or isn't RPSL. Malformed objects are left out, and listed in `skipped`. |
+| `load(sources)` | Reads those sources through the `Mirror` port. It fails if any of their files can't be read, isn't RPSL or stops in the middle of a line. Malformed objects are left out, and listed in `skipped`. |
 | `registry.expand(set)` | Returns the `filter`, the `sets` that went into it, and their `problems`. It fails only if there's no such set. |
 | `write(filter, list_name)` | Saves `filter.commands(list_name)` through the `Output` port. `OutputFile` does that atomically, by way of a hidden file beside the chosen one. |
 | `filter.ipv4`, `filter.ipv6` | The entries, each with a `prefix`, a `min_length` and a `max_length`, for writing another router's syntax. |
@@ -62,7 +62,7 @@ there is read, apart from hidden ones and those whose names end in CURRENTSERIAL
 Route objects count from every source that you name, and a set comes from the first that has it. A
 prefix in a route-set counts only if it has a route object. NOTES.md has the finer rules.
 
-Update dumps by renaming finished files into place, since a dump that was cut short can look whole.
+Update dumps by renaming finished files into place, since one that was cut between lines looks whole.
 Each is read into memory in turn. Making, loading and filtering a mirror of two million routes and
 65,000 sets takes about 4 seconds and 400 MB.
 
@@ -84,7 +84,7 @@ From the mirror to the registry:
 - `load` asks only for the sources that you named. It reads every file that's listed for them, apart
   from hidden ones and serial numbers.
 - It succeeds exactly when there's a source, each has a plain folder name and a dump, and every dump
-  can be read, isn't empty and is RPSL.
+  can be read, is RPSL, and ends with a line break or the line `EOF`.
 - Every object in every dump is read, with all of its lines. Prefixes, ranges, AS numbers and set
   names mean what they spell.
 - An AS has exactly the prefixes of the well-formed route objects that name it as their origin, in
@@ -117,8 +117,8 @@ On disk:
 - "RPSL" and "well-formed" mean what src/rpsl_grammar.stet and src/objects.stet say, along with the
   `spells_` definitions that they use. Nothing proves that those match the RFCs, and no real
   registry's dump has been tried.
-- They take the mirror's answers as given. A dump that was cut short, or a wrong file that happens to
-  be RPSL, isn't noticed.
+- They take the mirror's answers as given. A dump that was cut between lines, or a wrong file that
+  happens to be RPSL, isn't noticed.
 - They rely on Stet's own libraries, for addresses, sorting and files. A `Mirror` or an `Output` of
   your own isn't covered.
 - They're about calls that return. Only expansion and `Filter.of` are proved to end, and nothing is

@@ -6,9 +6,11 @@ pub shared type FakeMirror { sources: Map<Text, Map<Text, Text>> = Map() }
 
 pub fn FakeMirror.new() -> FakeMirror { FakeMirror {} }
 
-// Puts a file of RPSL text in a source's folder, in place of any that has its name.
+// Puts a file of RPSL text in a source's folder, in place of any that has its name. Its last line
+// gets a line break if it has none, so that it doesn't look cut short.
 pub fn FakeMirror.put(edit self, source_name: Str, file: Str, dump: Str) {
-  @sources.get_or_insert(source_name, Map()).put(file, dump)
+  ending = if dump.is_empty() or dump.ends_with("\n") { "" } else { "\n" }
+  @sources.get_or_insert(source_name, Map()).put(file, dump + ending)
 }
 
 // Registers a route object, such as `add_route("RIPE", "192.0.2.0/24", "AS64500")`.

@@ -15,6 +15,7 @@ pub type LoadError =
   | unreadable(io.Error)
   | empty(Text)  // This source has no dumps, or this dump has no bytes.
   | not_rpsl(Place)
+  | cut_short(Text)  // This dump stops in the middle of a line.
 
 pub LoadError is Shown {
   fn text(self) -> Text {
@@ -24,6 +25,7 @@ pub LoadError is Shown {
       :unreadable(error) => "can't read {error.unquoted()}"
       :empty(path) => "{path} has no registry data"
       :not_rpsl(place) => "{place} isn't RPSL text"
+      :cut_short(path) => "{path} doesn't end with a line break, so it may have been cut short"
     }
   }
 }
@@ -149,6 +151,9 @@ fn load_source(name: Str) -> Source fails LoadError {
     loaded.add_dump(file, dump) catch e {
       fail :not_rpsl(Place { source: name, file, line_number: e.line_number })
     }
+
+    // Half of a line can name someone else, as AS645 does when it's all that's left of AS64500.
+    if not dump.ends_with("\n") and not dump.ends_with("\nEOF") { fail :cut_short("{name}/{file}") }
   }
 
   loaded

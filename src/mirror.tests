@@ -20,6 +20,11 @@ test "the caller's order says which source's set counts" {
   expect load(["RADB", "RIPE"]).expand("AS-A").sets == ["AS-A", "AS-B"]
 }
 
+test "the fake mirror ends a last line that a test left open" {
+  Mirror.put("RIPE", "ripe.db", "as-set: AS-A")
+  expect load(["RIPE"]).expand("AS-A").sets == ["AS-A"]
+}
+
 test "hidden files and serial numbers aren't read" {
   Mirror.add_set("RIPE", "AS-A", [])
   Mirror.put("RIPE", each(".ripe.db.Xq3f", "RIPE.CURRENTSERIAL"), "12345")
@@ -83,7 +88,8 @@ test "a file that isn't RPSL fails the load, and says where" {
 }
 
 test "a dump whose lines end in CR alone isn't taken for one long comment" {
-  Mirror.put("RIPE", "ripe.db", "% A header\r\rroute: 10.0.0.0/8\rorigin: AS1\r")
+  Mirror.put("RIPE", "ripe.db", "")
+  Mirror.read.answer_next(:ok(concat(["% A header\r\rroute: 10.0.0.0/8\rorigin: AS1\r"])))
   expect load(["RIPE"]) fails :not_rpsl(Place { source: "RIPE", file: "ripe.db", line_number: 1 })
 }
 
@@ -136,7 +142,13 @@ test "a dump that stops in the middle of a line fails the load"
     with Fs, Disk, FileInfo, FileControl = disk_with_mirror() {
   // The whole line was `members: AS10`, and AS1 is someone else.
   Fs.write_file("mirror/RIPE/sets.db", "as-set: AS-A\nmembers: AS1")
-  expect filter_from_disk() fails LoadError(_)
+  expect filter_from_disk() fails LoadError.cut_short("RIPE/sets.db")
+}
+
+test "a dump that ends with EOF needs no line break after it"
+    with Fs, Disk, FileInfo, FileControl = disk_with_mirror() {
+  Fs.write_file("mirror/RIPE/sets.db", "as-set: AS-A\nmembers: AS1\n\nEOF")
+  expect filter_from_disk() == "10.0.0.0/24"
 }
 
 test "a failing disk gives the whole filter or none"
