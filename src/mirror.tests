@@ -89,7 +89,8 @@ test "a file that isn't RPSL fails the load, and says where" {
 
 test "a dump whose lines end in CR alone isn't taken for one long comment" {
   Mirror.put("RIPE", "ripe.db", "")
-  Mirror.read.answer_next(:ok(concat(["% A header\r\rroute: 10.0.0.0/8\rorigin: AS1\r"])))
+  dump = "% A header\r\rroute: 10.0.0.0/8\rorigin: AS1\r"
+  Mirror.read.answer_next(:ok(concat([dump, each("", "\n")])))
   expect load(["RIPE"]) fails :not_rpsl(Place { source: "RIPE", file: "ripe.db", line_number: 1 })
 }
 
