@@ -55,13 +55,13 @@ const whole = """
 
 const own_prefixes: List<Text> = ["10.0.0.0/24", "10.0.2.0/24", "2001:db8::/32"]
 
-type Outcome = refused | exact | shorter_with_skipped | shorter | wider
+type Outcome = refused | no_set | exact | shorter_with_skipped | shorter | wider
 
 fn outcome_of(dump: [u8]) -> Outcome {
   Mirror.put("RIPE", "ripe.db", "")
   Mirror.read.answer_next(:ok(copy dump))
   registry = prefixfilter.load(["RIPE"]) catch _ { return :refused }
-  filter = (registry.expand("RS-TOP") catch _ { return :refused }).filter
+  filter = (registry.expand("RS-TOP") catch _ { return :no_set }).filter
   entries: List<Text> = (filter.ipv4 + filter.ipv6).map(entry => "{entry}")
   if entries == own_prefixes { return :exact }
   if entries.any(entry => not own_prefixes.has(entry)) { return :wider }
@@ -75,4 +75,12 @@ test "wherever a dump is cut, no stranger gets in, and only a cut between lines 
   outcome = outcome_of(kept)
   expect outcome != :wider
   expect kept.ends_with("\n") or outcome is :refused | :exact
+}
+
+test "however a dump's lines end, it's read in full or refused" {
+  line_end = each("\n", "\r\n", "\r\r\n", " \r\n", "\r", "\r\r")
+  start = each("", "\u{feff}", "# Another header{line_end}", line_end)
+  added = each("", "\n", "\r\n", "\nEOF", "\n\nmntner: MNT-B\n")
+  outcome = outcome_of(start + whole.replace("\n", line_end) + added)
+  expect outcome == if line_end.has('\n') { :exact } else { :refused }
 }
