@@ -42,7 +42,8 @@
   download leaves. A dump that has only comments is fine.
 - Loading fails on a dump whose last line has no line break, unless that line is `EOF`.
 - A line of only spaces ends an object, as an empty one does. A line that says `EOF` does too.
-- Lines end in LF or CR LF. A dump that has a CR and no LF fails the load.
+- Lines end in LF or CR LF. A dump with a CR in the middle of its first line fails the load, and in
+  any other line a CR counts as a space.
 - Cycles that share a set are reported as one group of sets.
 - A list's name may have only ASCII letters, digits and `-_.:`.
 - Saving fails if the chosen file is a symbolic link, or its folder doesn't exist.

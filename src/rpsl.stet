@@ -31,12 +31,13 @@ pub type Reader {
     and reading.objects().size == @count
     and (reading.open is none or @next > @text.size)
 
-// Fails if the dump's lines end in CR alone, since all of it could then pass for one comment.
+// Fails if the dump's lines end in CR alone, since all of it could then pass for one comment. The
+// first line decides, so that a stray CR in somebody's remarks can't fail the dump.
 pub fn Reader.new(dump: [u8]) -> Reader fails NotRpsl {
   claim if fails { objects_in(dump) is none }
   claim if succeeds { result.objects() == objects_in(dump) and result.count == 0 }
 
-  if not dump.has('\n') and dump.has('\r') { fail NotRpsl { line_number: 1 } }
+  if dump.cut('\n').0.trim_end().has('\r') { fail NotRpsl { line_number: 1 } }
   Reader { text: dump.strip_prefix(byte_order_mark) else dump }
 }
 
