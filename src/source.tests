@@ -79,3 +79,20 @@ test "a set admits objects only from the maintainers that it names" {
 }
 
 expect admitted("as-set: AS-A; mbrs-by-ref: MNT-FRIEND") == ["AS3"]
+
+test "two objects with no blank line between them aren't taken for one" {
+  source = source_of([
+    each(
+      "as-set: AS-A; members: AS1; route-set: RS-B; members: AS666",
+      "mntner: MNT-A; route: 10.0.0.0/24; origin: AS1",
+    ),
+  ])
+
+  expect source.sets().is_empty() and source.routes.is_empty()
+  expect source.skipped.map(place => place.line_number) == [1]
+}
+
+test "the rest of an object that a line of spaces tore off is listed" {
+  source = source_of(["as-set: AS-A; members: AS1;  ; members: AS2"])
+  expect source.skipped.map(place => place.line_number) == [4]
+}
