@@ -1,7 +1,7 @@
 // Damages a good dump in the ways that a transfer or an editor can. The customer must never get
 // someone else's route, and mustn't lose one of their own in silence if the damage can be seen.
 
-import prefixfilter { Mirror }
+import prefixfilter { Filter, Mirror }
 
 with prefixfilter
 
@@ -55,17 +55,18 @@ const whole = """
 
 const own_prefixes: List<Text> = ["10.0.0.0/24", "10.0.2.0/24", "2001:db8::/32"]
 
-type Outcome = refused | no_set | exact | shorter_with_skipped | shorter | wider
+// `with_skipped` and `silently_shorter` both lack some of the customer's routes, or their set.
+type Outcome = refused | exact | with_skipped | silently_shorter | wider
 
 fn outcome_of(dump: [u8]) -> Outcome {
   Mirror.put("RIPE", "ripe.db", "")
   Mirror.read.answer_next(:ok(copy dump))
   registry = prefixfilter.load(["RIPE"]) catch _ { return :refused }
-  filter = (registry.expand("RS-TOP") catch _ { return :no_set }).filter
+  filter = registry.expand("RS-TOP").filter catch _ { Filter.of([]) }
   entries: List<Text> = (filter.ipv4 + filter.ipv6).map(entry => "{entry}")
   if entries == own_prefixes { return :exact }
   if entries.any(entry => not own_prefixes.has(entry)) { return :wider }
-  if registry.skipped.is_empty() { :shorter } else { :shorter_with_skipped }
+  if registry.skipped.is_empty() { :silently_shorter } else { :with_skipped }
 }
 
 expect outcome_of(whole) == :exact
@@ -83,4 +84,20 @@ test "however a dump's lines end, it's read in full or refused" {
   added = each("", "\n", "\r\n", "\nEOF", "\n\nmntner: MNT-B\n")
   outcome = outcome_of(start + whole.replace("\n", line_end) + added)
   expect outcome == if line_end.has('\n') { :exact } else { :refused }
+}
+
+fn is_harmless_or_seen(lines: [Str]) -> Bool {
+  outcome_of(lines.join("\n")) is :exact | :refused | :with_skipped
+}
+
+test "a lost blank line lets no stranger in, and drops no route in silence" {
+  lines = whole.split('\n').list()
+  at = each(0..lines.size)
+  if lines[at].is_empty() { expect is_harmless_or_seen(lines[..at] + lines[at + 1..]) }
+}
+
+test "an added blank line lets no stranger in, and drops no route in silence" {
+  lines = whole.split('\n').list()
+  at = each(0..lines.size)
+  expect is_harmless_or_seen(lines[..at] + [each("", " \t")] + lines[at..])
 }
