@@ -32,6 +32,8 @@
   of either family, in `members` or `mp-members`.
 - A route object is malformed if its prefix has bits set after its length or is of the other family,
   or if it hasn't exactly one origin.
+- An object is malformed unless its first attribute, and no other, is named for a class of RPSL. So
+  two that run together are both skipped, and so is the tail of one that a blank line tore in two.
 - If one source has two sets of one name, the first counts, and the second is listed as skipped.
 - An AS number is missing only if it has neither a route object nor an aut-num.
 - `AS-ANY` and `RS-ANY` are names like any other, so they're reported as missing.

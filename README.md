@@ -91,8 +91,8 @@ From the mirror to the registry:
   any of the sources.
 - A set comes from the first source that has it. Its members are exactly those that it lists, and
   those that it admits by `member-of` from that source.
-- `skipped` has the place of each malformed route object, aut-num or set, and of each set that its
-  source already had, and no others.
+- `skipped` has the place of each malformed route object, aut-num or set, each object of no known
+  class or of two, and each set that its source already had, and no others.
 
 From the registry to the filter:
 - Expansion always ends, and visits exactly the sets that the top set reaches, once each.

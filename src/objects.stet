@@ -5,7 +5,8 @@ part of source
 // Whether this is a well-formed route object, for that prefix and origin.
 pub spec fn registers(object: Paragraph, route: Route) -> Bool {
   class = if route.prefix.family == :ipv4 { "route" } else { "route6" }
-  object.has_class(class)
+  object.has_one_class()
+    and object.has_class(class)
     and object.items(class) is [block]
     and spells_prefix(block, route.prefix)
     and object.items("origin") is [origin]
@@ -14,15 +15,21 @@ pub spec fn registers(object: Paragraph, route: Route) -> Bool {
 
 // Whether this is a well-formed aut-num, for that AS number.
 pub spec fn declares(object: Paragraph, number: u32) -> Bool {
-  object.has_class("aut-num") and object.items("aut-num") is [key] and spells_as(key, number)
+  object.has_one_class()
+    and object.has_class("aut-num")
+    and object.items("aut-num") is [key]
+    and spells_as(key, number)
 }
 
 // Whether this is a well-formed set, with that name.
 pub spec fn defines(object: Paragraph, name: Text) -> Bool {
-  object.has_class("as-set") and object.items("as-set") == [name] and names_set(name, :as_set)
-    or object.has_class("route-set")
-      and object.items("route-set") == [name]
-      and names_set(name, :route_set)
+  object.has_one_class()
+    and (object.has_class("as-set")
+        and object.items("as-set") == [name]
+        and names_set(name, :as_set)
+      or object.has_class("route-set")
+        and object.items("route-set") == [name]
+        and names_set(name, :route_set))
 }
 
 spec fn lists(set: Paragraph, member: Member) -> Bool {
@@ -48,9 +55,10 @@ spec fn may_join(object: Paragraph, name: Text, member: Member) -> Bool {
   }
 }
 
-// Whether it's of a class that filters depend on, but says nothing that they can use.
+// Whether it isn't one object, or is of a class that filters depend on but is of no use to them.
 spec fn is_malformed(object: Paragraph) -> Bool {
-  (object.has_class("route") or object.has_class("route6"))
+  not object.has_one_class()
+    or (object.has_class("route") or object.has_class("route6"))
       and (every route: Route { not registers(object, route) })
     or object.has_class("aut-num") and (every number: u32 { not declares(object, number) })
     or (object.has_class("as-set") or object.has_class("route-set"))

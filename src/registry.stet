@@ -15,7 +15,7 @@ pub type Registry {
   sets: Map<Text, List<Member>>,
   origins: Map<u32, List<Prefix>>,
   routes: RouteIndex,
-  // The route objects, sets and aut-nums that were left out as malformed or repeated.
+  // The objects that were left out as malformed or repeated.
   pub readonly skipped: List<Place>,
 }
 

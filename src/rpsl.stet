@@ -9,6 +9,13 @@ const byte_order_mark = "\u{feff}"
 const name_characters =
   ascii_set_where(c => c is 'a'..='z' | 'A'..='Z' | '0'..='9' | '-' | '_' | '*')
 
+// The classes of RFC 2622, 2725, 2726 and 4012, and those that the regional registries add.
+const classes: List<Text> = [
+  "route", "route6", "aut-num", "as-set", "route-set", "as-block", "dictionary", "domain",
+  "filter-set", "inet-rtr", "inet6num", "inetnum", "irt", "key-cert", "mntner", "organisation",
+  "peering-set", "person", "poem", "poetic-form", "repository", "role", "rtr-set",
+]
+
 // The value is as it was written, with any comments and continuation lines.
 type Attribute { name: [u8], value: [u8] }
 
@@ -121,6 +128,22 @@ pub fn Object.has_class(self, class: Str) -> Bool {
   claim result == @written().has_class(class)
 
   @attributes.first() is some(first) and first.name.equals_no_case_ascii(class)
+}
+
+// Whether the first attribute names a class, and no other does. If not, a blank line has probably
+// been added or lost, and this is the tail of an object or two of them run together.
+pub fn Object.has_one_class(self) -> Bool {
+  claim result == @written().has_one_class()
+
+  @attributes.first() is some(first)
+    and is_class(first.name)
+    and not @attributes[1..].any(attribute => is_class(attribute.name))
+}
+
+fn is_class(name: [u8]) -> Bool {
+  claim result == names_class(name)
+
+  name.starts_with("*xx") or classes.any(class => name.equals_no_case_ascii(class))
 }
 
 // Returns the items of every attribute with this name. They're in upper case, since RPSL ignores

@@ -13,6 +13,15 @@ pub spec fn Paragraph.has_class(self, class: [u8]) -> Bool {
   @fields.size > 0 and @fields[0].name.equals_no_case_ascii(class)
 }
 
+pub spec fn Paragraph.has_one_class(self) -> Bool {
+  @fields.size > 0 and every at, field in @fields { names_class(field.name) == (at == 0) }
+}
+
+// The mark of a deleted object counts as a class.
+spec fn names_class(name: [u8]) -> Bool {
+  name.starts_with("*xx") or any class in classes { name.equals_no_case_ascii(class) }
+}
+
 pub spec fn Paragraph.items(self, name: [u8]) -> [[u8]] {
   @fields.flat_map(field => field.items_if_named(name))
 }

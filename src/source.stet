@@ -91,12 +91,13 @@ fn Source.add_or_skip(edit self, file: Str, object: Object) {
   }
 }
 
-// Returns false if the object is of a class that filters depend on, but can't be used.
+// Returns false if the object can't be used, and a filter might have depended on it.
 fn Source.add_object(edit self, object: Object) -> Bool {
   claim @name == old @name and identical(@dumps, old @dumps) and @skipped == old @skipped
   claim adds(old self, self, object.written())
   claim result == not (old self).refuses(object.written())
 
+  if not object.has_one_class() { return false }
   if object.has_class("route") or object.has_class("route6") {
     route = parse_route(object) else return false
     @routes.push(route)
@@ -113,7 +114,7 @@ fn Source.add_object(edit self, object: Object) -> Bool {
 }
 
 fn add_set(edit sets: Map<Text, SetObject>, object: Object, kind: SetKind) -> Bool {
-  proved require object.written().has_class(kind.class)
+  proved require object.written().has_one_class(), object.written().has_class(kind.class)
   claim adds_set(old sets, sets, object.written())
   claim result == any name: Text { defines(object.written(), name) and not (old sets).has(name) }
 
@@ -229,6 +230,7 @@ fn SetObject.admits(self, applicant: Applicant) -> Bool {
 }
 
 fn parse_route(object: Object) -> Route? {
+  proved require object.written().has_one_class()
   proved require object.written().has_class("route") or object.written().has_class("route6")
   claim every route: Route { (result == route) == registers(object.written(), route) }
 

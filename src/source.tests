@@ -13,7 +13,10 @@ test "routes, sets and AS numbers are kept, and other classes ignored" {
     "route6: 2001:db8::/32; origin: AS2",
     "aut-num: AS3",
     "route-set: rs-a; members: AS1; mp-members: 2001:db8::/32",
-    "inetnum: 10.0.0.0 - 10.0.0.255; route: 10.0.0.0/24; origin: AS1",
+    "inetnum: 10.0.0.0 - 10.0.0.255; origin: AS1",
+    "rtr-set: rtrs-a; members: r1.example.net",
+    "Person: A Contact",
+    "*xxte: 10.0.0.0/24; origin: AS1",
   ])
 
   expect source.routes == [
@@ -46,6 +49,8 @@ test "a malformed object registers nothing, and its place is listed" {
     "as-set: RS-A",
     "as-set: AS1",
     "as-set: AS-A AS-B",
+    "inetnum: 10.0.0.0 - 10.0.0.255; route: 10.0.0.0/24; origin: AS1",
+    "404: Not Found",
   )
 
   source = source_of(["mntner: MNT-A", malformed])
