@@ -152,6 +152,22 @@ test "a dump that ends with EOF needs no line break after it"
   expect filter_from_disk() == "10.0.0.0/24"
 }
 
+test "a dump that the disk lists but can't find fails the load"
+    with Fs, Disk, FileInfo, FileControl = disk_with_mirror() {
+  Fs.list.answer_next(:ok(["lost.db", "old", "routes.db", "sets.db"]))
+  expect filter_from_disk() fails LoadError.unreadable(io.Error {
+    path: "RIPE/lost.db",
+    reason: :missing,
+    ..,
+  })
+}
+
+test "a hidden file may vanish once it's listed, as it does when a transfer ends"
+    with Fs, Disk, FileInfo, FileControl = disk_with_mirror() {
+  Fs.list.answer_next(:ok([".routes.db.Xq3f", "old", "routes.db", "sets.db"]))
+  expect filter_from_disk() == "10.0.0.0/24"
+}
+
 test "a failing disk gives the whole filter or none"
     with Fs, Disk, FileInfo, FileControl = disk_with_mirror() {
   simulate(() => {
