@@ -108,8 +108,9 @@ From the filter to the file:
 - `write` saves at most once, saves only the filter's commands, and succeeds only if they were saved.
 
 On disk:
-- `MirrorFolder` does nothing with files but list a source's folder and read the file that's asked
-  for. It leaves out only subfolders, and passes on each file's bytes as they were read.
+- `MirrorFolder` does nothing with files but list a source's folder, look up the names in it, and
+  read the file that's asked for. It leaves out only subfolders, and passes on each file's bytes as
+  they were read.
 - `OutputFile` does nothing with files but save the text under its one name, and says that it's saved
   only if that succeeded.
 

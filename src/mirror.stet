@@ -198,19 +198,25 @@ pub fn MirrorFolder.new(take folder: grants.Readable) -> MirrorFolder { MirrorFo
 
 pub MirrorFolder is Mirror {
   fn list(self, source_name: Str) -> Mirror.list uses files.read {
-    claim before grants.Readable.list(_, name) { name == source_name }
-    claim never uses files except [grants.Readable.list]
+    claim before grants.Readable.list_names(_, name) { name == source_name }
+    claim never uses files except [grants.Readable.list_names, grants.Readable.stat]
     claim if result is :ok(files) {
-      any grants.Readable.list(_, _) returned found {
-        every file: Text {
-          files.has(file)
-            == any item in found { item.name == file and item.stat.kind is not :folder }
-        }
+      any grants.Readable.list_names(_, _) returned names {
+        are_files_among(files, names, source_name)
       }
     }
 
-    entries = @folder.list(source_name) catch e { return :failed(e.reason) }
-    :ok(entries.filter(item => item.stat.kind != :folder).map(item => item.name))
+    // `Readable.list` would drop a name that can't be looked up. Here it stays, and fails its read.
+    names = @folder.list_names(source_name) catch e { return :failed(e.reason) }
+    var files = List<Text>()
+    for at, name in names {
+      invariant are_files_among(files, names[..at], source_name)
+
+      stat = @folder.stat("{source_name}/{name}") catch e { return :failed(e.reason) }
+      if stat?.kind != :folder { files.push(name) }
+    }
+
+    :ok(files)
   }
 
   fn read(self, source_name: Str, file: Str) -> Mirror.read uses files.read {
@@ -219,5 +225,22 @@ pub MirrorFolder is Mirror {
     claim if result is :ok(dump) { grants.Readable.read returned dump }
 
     :ok(@folder.read("{source_name}/{file}") catch e { return :failed(e.reason) })
+  }
+}
+
+// Whether `files` is the names in the source's folder, without those that the disk said are
+// folders.
+spec fn are_files_among(files: [Text], names: [Text], source_name: Str) -> Bool {
+  (every file in files {
+    names.has(file) and was_looked_up(source_name, file, is_folder: false)
+  })
+    and every name in names {
+      files.has(name) or was_looked_up(source_name, name, is_folder: true)
+    }
+}
+
+spec fn was_looked_up(source_name: Str, name: Text, is_folder: Bool) -> Bool {
+  any grants.Readable.stat(_, path) returned found {
+    path == source_name + "/" + name and (found is some(stat) and stat.kind == :folder) == is_folder
   }
 }
