@@ -23,3 +23,30 @@ test "a route with a thousand maintainers that asks to join a thousand sets take
     """)
     < 4_000_000
 }
+
+// An object of one class, with every list `count` items long, and the sets that it names.
+fn long_lists(first_lines: Str, set_class: Str, count: Int, is_repeated: Bool) -> Text {
+  start = if set_class == "as-set" { "AS-" } else { "RS-" }
+  sets = if is_repeated { "{start}0, ".repeat(count) } else { numbered(start, count) }
+  var dump = "{first_lines}\nmembers: {sets}\nmember-of: {sets}\n"
+  dump.add("mnt-by: {numbered("MNT-", count)}\nmbrs-by-ref: {numbered("MNT-", count)}\n")
+  for number in 0..count {
+    dump.add("\n{set_class}: {start}{number}\nmbrs-by-ref: MNT-X\n")
+  }
+
+  dump
+}
+
+test "lists that are four times as long take about four times the memory to load" {
+  (first_lines, set_class) = each(
+    ("route: 10.0.0.0/24\norigin: AS1", "route-set"),
+    ("route6: 2001:db8::/32\norigin: AS1", "route-set"),
+    ("aut-num: AS1", "as-set"),
+    ("as-set: AS-A", "as-set"),
+    ("route-set: RS-A", "route-set"),
+  )
+
+  is_repeated = each(false, true)
+  small = bytes_to_load(long_lists(first_lines, set_class, 128, is_repeated))
+  expect bytes_to_load(long_lists(first_lines, set_class, 512, is_repeated)) < small * 6
+}
