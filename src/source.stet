@@ -21,8 +21,9 @@ pub Place is Shown {
 // A set as it's written. It admits the applicants that one of `trusted_maintainers` maintains.
 type SetObject { members: List<Member>, trusted_maintainers: Set<Text> }
 
-// A route object or an aut-num that asks to be in a set, with `member-of`.
-type Applicant { member: Member, maintainers: List<Text> }
+// A route object or an aut-num that asks to be in a set, with `member-of`. It may ask to be in
+// thousands, so they all share one copy of its maintainers.
+type Applicant { member: Member, maintainers: Frozen<Set<Text>> }
 
 pub type Source {
   pub readonly name: Text,
@@ -152,7 +153,10 @@ fn add_applicant(
           and (maintainer == "ANY" or written.items("mnt-by").has(maintainer)))
   }
 
-  names = object.items("member-of").filter(name => kind_of_set(name) == kind)
+  wanted = object.items("member-of").filter(name => kind_of_set(name) == kind)
+  if wanted.is_empty() { return }
+  names = Set.of(wanted).keys()
+  maintainers = Frozen.of(Set.of(object.items("mnt-by")))
   for at, set in names {
     invariant every name: Text, member: Member, maintainer: Text {
       has_applicant(applicants, name, member, maintainer)
@@ -162,8 +166,7 @@ fn add_applicant(
             and (maintainer == "ANY" or written.items("mnt-by").has(maintainer)))
     }
 
-    applicants.get_or_insert(set, [])
-      .push(Applicant { member: joining, maintainers: object.items("mnt-by") })
+    applicants.get_or_insert(set, []).push(Applicant { member: joining, maintainers })
   }
 }
 
@@ -225,8 +228,7 @@ fn SetObject.members_with(self, applicants: [Applicant]) -> List<Member> {
 fn SetObject.admits(self, applicant: Applicant) -> Bool {
   claim result == @trusts(applicant)
 
-  @trusted_maintainers.has("ANY")
-    or applicant.maintainers.any(name => @trusted_maintainers.has(name))
+  @trusted_maintainers.has("ANY") or @trusted_maintainers.has_any(applicant.maintainers)
 }
 
 fn parse_route(object: Object) -> Route? {
