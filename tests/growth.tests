@@ -50,3 +50,19 @@ test "lists that are four times as long take about four times the memory to load
   small = bytes_to_load(long_lists(first_lines, set_class, 128, is_repeated))
   expect bytes_to_load(long_lists(first_lines, set_class, 512, is_repeated)) < small * 6
 }
+
+// Returns what it takes to expand a route-set, over the 1,024 /48s in 2001:db8::/38.
+fn bytes_to_expand(members: [Text]) -> Int {
+  routes: List<Text> =
+    List.filled_by(1024, it => "route6: 2001:db8:{it.hex(1)}::/48\norigin: AS1\n")
+  Mirror.put("RADB", "routes.db", routes.join("\n"))
+  Mirror.put("RADB", "sets.db", "route-set: RS-A\nmp-members: {members.join(", ")}")
+  registry = prefixfilter.load(["RADB"])
+  expect registry.expand("RS-A").filter.ipv6.map(entry => "{entry}") == ["2001:db8::/38^48-48"]
+  sim.bytes_allocated(() => { _ = registry.expand("RS-A") })
+}
+
+test "a set that names the same routes by 80 ranges costs about as much as with one" {
+  ranges: List<Text> = List.filled_by(80, extra => "::/0^48-{48 + extra}")
+  expect bytes_to_expand(ranges) < bytes_to_expand(["::/0^48"]) * 2
+}
