@@ -1,7 +1,8 @@
 // Anyone can register an object, so a small one mustn't cost the operator much more than its size.
 
-import prefixfilter { Mirror }
+import prefixfilter { Mirror, Prefix }
 import sim
+import u128 { U128 }
 
 with prefixfilter
 
@@ -65,4 +66,22 @@ fn bytes_to_expand(members: [Text]) -> Int {
 test "a set that names the same routes by 80 ranges costs about as much as with one" {
   ranges: List<Text> = List.filled_by(80, extra => "::/0^48-{48 + extra}")
   expect bytes_to_expand(ranges) < bytes_to_expand(["::/0^48"]) * 2
+}
+
+// The routes are a /38 of /48s, so any block up to that length holds them all.
+data Overlap {
+  block_length: Int where 0 <= it <= 38,
+  shorter_by: Int where 0 <= it <= 10,
+  longer_by: Int where 0 <= it <= 80,
+}
+
+fn Overlap.written(self) -> Text {
+  block =
+    Prefix.around(:ipv6, U128 { high: 0x2001_0db8 << 32 }, @block_length) else panic("too long")
+  "{block}^{48 - @shorter_by}-{48 + @longer_by}"
+}
+
+test "however ranges overlap, each adds only its own small cost" (overlaps: List<Overlap>) {
+  ranges = overlaps.map(overlap => overlap.written()) + ["::/0^48"]
+  expect bytes_to_expand(ranges) <= bytes_to_expand(["::/0^48"]) + overlaps.size * 2000
 }
