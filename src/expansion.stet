@@ -52,15 +52,5 @@ fn Registry.prefixes_in(self, sets: [Text]) -> List<Prefix> {
     listed.extend(@members(set))
   }
 
-  members = listed.keys()
-  var prefixes = Set<Prefix>()
-  for at, member in members {
-    invariant every route: Prefix {
-      prefixes.has(route) == any earlier in members[..at] { @names(earlier, route) }
-    }
-
-    prefixes.extend(@prefixes_of(member))
-  }
-
-  prefixes.keys()
+  @prefixes_of(listed.keys())
 }

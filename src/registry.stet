@@ -4,6 +4,7 @@ part combining, expansion, problems
 
 import graph
 import printf
+import ./entry { Entry }
 import ./filter { Filter }
 import ./member { Member }
 import ./prefix { Prefix }
@@ -37,14 +38,28 @@ spec fn Registry.names(self, member: Member, route: Prefix) -> Bool {
   }
 }
 
-fn Registry.prefixes_of(self, member: Member) -> List<Prefix> {
-  claim every route: Prefix { result.has(route) == @names(member, route) }
-
-  match member {
-    :origin(number) => @origins.get(number) else []
-    :routes(entry) => @routes.matching(entry)
-    :set(_) | :unsupported(_) => []
+// Ranges are looked up together, since thousands of them can name the same routes.
+fn Registry.prefixes_of(self, members: [Member]) -> List<Prefix> {
+  claim every route: Prefix {
+    result.has(route) == any member in members { @names(member, route) }
   }
+
+  var prefixes = Set<Prefix>(), ranges = List<Entry>()
+  for at, member in members {
+    invariant every route: Prefix {
+      (prefixes.has(route) or @routes.has(route) and any entry in ranges { entry.matches(route) })
+        == any earlier in members[..at] { @names(earlier, route) }
+    }
+
+    match member {
+      :origin(number) => if @origins.get(number) is some(own) { prefixes.extend(own) }
+      :routes(entry) => ranges.push(entry)
+      :set(_) | :unsupported(_) => {}
+    }
+  }
+
+  prefixes.extend(@routes.matching(ranges))
+  prefixes.keys()
 }
 
 // Whether `sets` is exactly the sets that `top` reaches, itself included, each listed once.

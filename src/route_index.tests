@@ -3,9 +3,9 @@ import ./prefix { cidr }
 
 const registered = "10.1.0.0/16 11.0.0.0/16 10.0.0.0/8 a00::/16 10.255.255.255/32 9.255.0.0/16"
 
-fn found(entry: Str) -> Text {
+fn found(entries: Str) -> Text {
   index = RouteIndex.of(registered.words().map(cidr))
-  index.matching(range(entry)).map(prefix => "{prefix}").join(" ")
+  index.matching(entries.words().map(range)).map(prefix => "{prefix}").join(" ")
 }
 
 test "a plain prefix finds only itself" {
@@ -19,4 +19,9 @@ test "a range finds what's inside it, up to its last address" {
   expect found("::/0^+") == "a00::/16"
 }
 
-expect RouteIndex.of([]).matching(range("0.0.0.0/0^+")).is_empty()
+test "ranges that overlap find each prefix once" {
+  expect found("11.0.0.0/8^16 10.0.0.0/7^16 10.0.0.0/8^8-16 10.1.0.0/16")
+    == "10.0.0.0/8 10.1.0.0/16 11.0.0.0/16"
+}
+
+expect RouteIndex.of([]).matching([range("0.0.0.0/0^+")]).is_empty()
