@@ -86,7 +86,7 @@ From the mirror to the registry:
 - It succeeds exactly when there's a source, each has a plain folder name and a dump, and every dump
   can be read, is RPSL, and ends with a line break or the line `EOF`.
 - Every object in every dump is read, with all of its lines. Prefixes, ranges, AS numbers and set
-  names mean what they spell.
+  names mean what they spell, and no valid prefix is refused.
 - An AS has exactly the prefixes of the well-formed route objects that name it as their origin, in
   any of the sources.
 - A set comes from the first source that has it. Its members are exactly those that it lists, and
@@ -105,14 +105,15 @@ From the filter to the file:
 - The commands clear each family's list, and then permit each entry's own prefix and range, or deny
   everything if there are none. A list's name is refused exactly when it's empty or has a character
   that NOTES.md doesn't allow.
-- `write` saves at most once, saves only the filter's commands, and succeeds only if they were saved.
+- Given a good name, `write` tries once to save the filter's commands and nothing else, and succeeds
+  exactly when they were saved.
 
 On disk:
 - `MirrorFolder` does nothing with files but list a source's folder, look up the names in it, and
   read the file that's asked for. It leaves out only subfolders, and passes on each file's bytes as
-  they were read.
-- `OutputFile` does nothing with files but save the text under its one name, and says that it's saved
-  only if that succeeded.
+  they were read. It fails only if the disk does.
+- `OutputFile` does nothing with files but save the text under the name that you gave it, and says
+  that it's saved exactly when that succeeded.
 
 ## Where the proofs stop
 - "RPSL" and "well-formed" mean what src/rpsl_grammar.stet and src/objects.stet say, along with the

@@ -206,6 +206,10 @@ pub MirrorFolder is Mirror {
       }
     }
 
+    claim if result is not :ok(_) {
+      grants.Readable.list_names failed _ or grants.Readable.stat failed _
+    }
+
     // `Readable.list` would drop a name that can't be looked up. Here it stays, and fails its read.
     names = @folder.list_names(source_name) catch e { return :failed(e.reason) }
     var files = List<Text>()
@@ -223,6 +227,7 @@ pub MirrorFolder is Mirror {
     claim before grants.Readable.read(_, name) { name == source_name + "/" + file }
     claim never uses files except [grants.Readable.read]
     claim if result is :ok(dump) { grants.Readable.read returned dump }
+    claim if result is not :ok(_) { grants.Readable.read failed _ }
 
     :ok(@folder.read("{source_name}/{file}") catch e { return :failed(e.reason) })
   }

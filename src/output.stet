@@ -14,7 +14,8 @@ pub fn write(finished: Filter, list_name: Str) fails BadListName | io.Error | No
     finished.commands(list_name) returns commands and text == commands
   }
 
-  claim if succeeds { Output.save returned :saved }
+  claim succeeds == (Output.save returned :saved)
+  claim if finished.commands(list_name) succeeds { Output.save called }
 
   match Output.save(finished.commands(list_name)) {
     :saved => {}
@@ -28,6 +29,8 @@ pub fn write(finished: Filter, list_name: Str) fails BadListName | io.Error | No
 pub type OutputFile { folder: grants.Writable, name: Text }
 
 pub fn OutputFile.new(take folder: grants.Writable, name: Str) -> OutputFile {
+  claim result.name == name
+
   OutputFile { folder: folder.restrict_to([name]), name }
 }
 
@@ -35,6 +38,7 @@ pub OutputFile is Output {
   fn save(self, text: Str) -> Output.save uses files {
     claim before grants.Writable.save(_, name, data) { name == @name and data == text.bytes }
     claim never uses files except [grants.Writable.save]
+    claim grants.Writable.save called
     claim (result is :saved) == (grants.Writable.save returned _)
 
     @folder.save(@name, text) catch e { return :failed(e) }

@@ -67,6 +67,12 @@ pub spec fn spells_prefix(text: [u8], prefix: Prefix) -> Bool {
 pub fn Prefix.parse(text: Str) -> Prefix? {
   claim every prefix: Prefix { (result == prefix) == spells_prefix(text, prefix) }
 
+  // There's a Prefix for every network, so a slip in a family's maximum can't lose routes.
+  claim (result is not none)
+    == (text.has('/')
+      and addr.parsed_cidr(text) is some((first, length))
+      and addr.is_network_start(first, length))
+
   if not text.has('/') { return none }
   net = try addr.parse_net(text)
   proof masking_keeps_a_network(net.first, net.prefix_length)

@@ -20,11 +20,20 @@ pub type Registry {
   pub readonly skipped: List<Place>,
 }
 
-fn Registry.has_set(self, name: Str) -> Bool { @sets.has(name) }
+fn Registry.has_set(self, name: Str) -> Bool {
+  claim result == @sets.has(name)
+
+  @sets.has(name)
+}
 
 // A set that doesn't exist has no members.
 fn Registry.members(self, set: Str) -> [Member] {
   from self
+
+  // The claims about expansion see a set through this function, so it has to hide nothing.
+  claim every member: Member {
+    result.has(member) == (@sets.has(set) and @sets[set].has(member))
+  }
 
   if @sets.get(set) is some(members) { members } else { [] }
 }
