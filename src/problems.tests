@@ -71,6 +71,21 @@ test "two ways to one set aren't a cycle" {
   expect problems_of("AS-A", objects).is_empty()
 }
 
+test "rings of every size, each leading to the next, are reported one by one" {
+  var objects = List<Text>(), rings = List<Problem>()
+  for size in 1..=40 {
+    ring: List<Text> = List.filled_by(size, at => "AS-{size}-{at}")
+    for at, set in ring {
+      objects.push("as-set: {set}; members: {ring[(at + 1) % size]}, AS-{size + 1}-0")
+    }
+
+    rings.push(:cycle(ring))
+  }
+
+  objects.push("as-set: AS-41-0")
+  expect registry_of(objects.map(object => object[..])).expand("AS-1-0").problems == rings
+}
+
 type Node = Int where 0 <= it < 6
 
 test "the cycles are those that a plain search finds" (links: List<(Node, Node)>) {
