@@ -199,6 +199,12 @@ pub fn MirrorFolder.new(take folder: grants.Readable) -> MirrorFolder { MirrorFo
 pub MirrorFolder is Mirror {
   fn list(self, source_name: Str) -> Mirror.list uses files.read {
     claim before grants.Readable.list_names(_, name) { name == source_name }
+    claim before grants.Readable.stat(_, path) {
+      any grants.Readable.list_names(_, _) returned names {
+        any name in names { path == source_name + "/" + name }
+      }
+    }
+
     claim never uses files except [grants.Readable.list_names, grants.Readable.stat]
     claim if result is :ok(files) {
       any grants.Readable.list_names(_, _) returned names {
