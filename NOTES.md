@@ -5,17 +5,25 @@
   objects they name", so here it doesn't. A listed prefix counts only if a source has a route object
   for it, and is otherwise reported as missing. `10.0.0.0/8^+` names the route objects in that range,
   and not the whole range. Tools such as bgpq4 take the list on trust, so their filters can be wider.
+- **Should a route-set get routes that other networks registered?** It does, whatever their origin,
+  so a customer who lists `0.0.0.0/0^+` gets every IPv4 route in the mirror, and nothing is reported.
+  The alternative is to count only the routes of AS numbers that the operator gives for the customer.
 - **What does a range operator on a name mean,** as in `RS-A^+` or `AS64500^24`? In RPSL it widens a
   filter to more specifics, registered or not, which the spec rules out. Such a member is reported
-  as one that can't be expanded, and adds nothing.
+  as one that can't be expanded, and adds nothing, not even the name's own routes. The alternative
+  is to give it the route objects in the widened range, as `10.0.0.0/8^+` gets.
 - **What format is the mirror in?** The spec doesn't say. It's read as RPSL text (RFC 2622 and
   4012), which is what the registries publish.
-- **Should a dump with nothing that a filter can use fail the load?** Registries publish files of
-  only contacts or only comments, so it doesn't. But a failed download that looks like RPSL, such as
-  the one line `404: Not Found`, then loads too, and so does a dump that was cut short. Rule 6 can't
-  cover those unless the mirror also has sizes or checksums.
+- **Can the mirror supply sizes or checksums?** Without them, rule 6 can't cover a dump that was cut
+  between two lines, that's only comments, or whose lines switch to ending in CR partway. Each loads,
+  and a set that it lost may then come from a less trusted source.
+- **Should a skipped object fail the load?** Registries hold old malformed objects, so it doesn't,
+  and the filter is built from the rest. But that also lets through a failed download that looks like
+  an object, such as `404: Not Found`, and a skipped set may then come from a less trusted source.
+  The alternative is to fail unless the caller accepts what's skipped.
 - **What format is the filter written in?** The spec doesn't say. It's written as `ip prefix-list`
-  and `ipv6 prefix-list` commands, as Cisco IOS and FRR take them.
+  and `ipv6 prefix-list` commands, as Cisco IOS and FRR take them. They clear each list and then
+  refill it, so a router that applies them one by one has no list, or half of one, for a moment.
 
 ## Rules that must always hold
 1. A customer's filter lets in every prefix that their set registers, and no other.

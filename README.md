@@ -117,8 +117,8 @@ On disk:
 
 ## Where the proofs stop
 - "RPSL" and "well-formed" mean what src/rpsl_grammar.stet and src/objects.stet say, along with the
-  `spells_` definitions that they use. Nothing proves that those match the RFCs, and no real
-  registry's dump has been tried.
+  `spells_` definitions and the list of classes that they use. Nothing proves that those match the
+  RFCs, and no real registry's dump has been tried.
 - They take the mirror's answers as given. A dump that was cut between lines, or a wrong file that
   happens to be RPSL, isn't noticed.
 - They rely on Stet's own libraries, for addresses, sorting and files. A `Mirror` or an `Output` of
@@ -129,7 +129,11 @@ On disk:
 ## What's only tested
 - That the definitions above say what was meant, by examples and by two slow models that go from
   dumps' text to filters. One also checks the problems and `skipped`.
-- Which sets are reported as a cycle, against a plain search.
+- Which sets are reported as a cycle, against a plain search. No claim says that any are.
+- That a dump with a cut line, other line ends, or a lost or added blank line lets no stranger in,
+  and either gives the same filter, fails, or has something in `skipped`. That's tried on a mirror
+  of one source. With more, a set that's lost can come from the next.
+- That long lists and overlapping ranges take memory in step with their size.
 - That each problem is reported only once, the order of `skipped`, and which error a failed load gives.
 - That neighbors do get merged, and that no two entries overlap.
 - What the commands mean, against a model of a router. No real router has loaded them.
