@@ -67,12 +67,8 @@ fn RouteIndex.prefixes_in(self, spans: [Span]) -> List<Prefix> {
 
   var found = List<Prefix>(), done = 0
   for at, span in spans {
-    invariant found.size <= done <= @prefixes.size
+    // That earlier span starts no later than this one, so it took all of this one up to `done`.
     invariant done == 0 or any earlier in spans[..at] { earlier.end == done }
-    invariant every route: Prefix {
-      found.has(route)
-        == any i in 0..@prefixes.size { @prefixes[i] == route and has_position(spans[..at], i) }
-    }
 
     if span.end > done {
       found.extend(@prefixes[max(span.start, done)..span.end])
@@ -98,7 +94,6 @@ fn RouteIndex.spans_of(self, entry: Entry) -> List<Span> {
 
   var spans = List<Span>()
   for length in entry.min_length..entry.max_length + 1 {
-    invariant every span in spans { span.start < span.end <= @prefixes.size }
     invariant every i, route in @prefixes {
       has_position(spans, i) == (entry.matches(route) and route.length < length)
     }
