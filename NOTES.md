@@ -1,29 +1,7 @@
 # Notes
 
 ## Open questions about the spec
-- **Does listing a prefix in a route-set register it?** The spec expands sets "down to the route
-  objects they name", so here it doesn't. A listed prefix counts only if a source has a route object
-  for it, and is otherwise reported as missing. `10.0.0.0/8^+` names the route objects in that range,
-  and not the whole range. Tools such as bgpq4 take the list on trust, so their filters can be wider.
-- **Should a route-set get routes that other networks registered?** It does, whatever their origin,
-  so a customer who lists `0.0.0.0/0^+` gets every IPv4 route in the mirror, and nothing is reported.
-  The alternative is to count only the routes of AS numbers that the operator gives for the customer.
-- **What does a range operator on a name mean,** as in `RS-A^+` or `AS64500^24`? In RPSL it widens a
-  filter to more specifics, registered or not, which the spec rules out. Such a member is reported
-  as one that can't be expanded, and adds nothing, not even the name's own routes. The alternative
-  is to give it the route objects in the widened range, as `10.0.0.0/8^+` gets.
-- **What format is the mirror in?** The spec doesn't say. It's read as RPSL text (RFC 2622 and
-  4012), which is what the registries publish.
-- **Can the mirror supply sizes or checksums?** Without them, rule 6 can't cover a dump that was cut
-  between two lines, that's only comments, or whose lines switch to ending in CR partway. Each loads,
-  and a set that it lost may then come from a less trusted source.
-- **Should a skipped object fail the load?** Registries hold old malformed objects, so it doesn't,
-  and the filter is built from the rest. But that also lets through a failed download that looks like
-  an object, such as `404: Not Found`, and a skipped set may then come from a less trusted source.
-  The alternative is to fail unless the caller accepts what's skipped.
-- **What format is the filter written in?** The spec doesn't say. It's written as `ip prefix-list`
-  and `ipv6 prefix-list` commands, as Cisco IOS and FRR take them. They clear each list and then
-  refill it, so a router that applies them one by one has no list, or half of one, for a moment.
+None.
 
 ## Rules that must always hold
 1. A customer's filter lets in every prefix that their set registers, and no other.
@@ -35,6 +13,15 @@
 7. Only the mirror folders are read, and only the chosen path is written.
 
 ## Other rules
+- Listing a prefix doesn't register it. It needs a route object, and is otherwise reported as
+  missing. `10.0.0.0/8^+` names the route objects in that range, and not the whole range.
+- A route-set gets the route objects in its ranges whatever their origin, just as an as-set may list
+  any AS number.
+- A range operator on a name, as in `RS-A^+` or `AS64500^24`, is reported, and adds nothing.
+- The mirror is RPSL text (RFC 2622 and 4012), with no sizes or checksums. So a dump that's cut
+  between lines, or switches to CR line ends partway, goes unnoticed, and rule 6 doesn't cover it.
+- A skipped object doesn't fail the load.
+- The commands are for Cisco IOS and FRR. They clear each list and then refill it.
 - Names are compared without regard to case, and reported in upper case.
 - An as-set may list only AS numbers and as-sets. A route-set may also list route-sets and prefixes,
   of either family, in `members` or `mp-members`.

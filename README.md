@@ -59,12 +59,26 @@ demo/main.stet does the same from a command line:
 The mirror has a folder for each source, with uncompressed RPSL dumps directly inside it. Every file
 there is read, apart from hidden ones and those whose names end in CURRENTSERIAL. Subfolders aren't.
 
-Route objects count from every source that you name, and a set comes from the first that has it. A
-prefix in a route-set counts only if it has a route object. NOTES.md has the finer rules.
+Route objects count from every source that you name, and a set comes from the first that has it.
+NOTES.md has the finer rules.
 
-Update dumps by renaming finished files into place, since one that was cut between lines looks whole.
-Each is read into memory in turn. Making, loading and filtering a mirror of two million routes and
-65,000 sets takes about 4 seconds and 400 MB.
+Each dump is read into memory in turn. Making, loading and filtering a mirror of two million routes
+and 65,000 sets takes about 4 seconds and 400 MB.
+
+## Limits
+- A prefix in a route-set counts only if it has a route object. Tools that take the list on trust
+  can give a wider filter.
+- Nothing checks that what a customer lists is theirs. An as-set may list any AS number, and a range
+  gets its route objects whatever their origin. So `0.0.0.0/0^+` lets in every IPv4 route in the
+  mirror, and nothing is reported.
+- A name with a range operator, such as `AS64500^+`, is reported and adds nothing, not even that
+  name's own routes.
+- The mirror has no sizes or checksums. A dump that's cut between lines, or switches to CR line ends
+  partway, loads in silence, and a set that it lost can then come from a less trusted source. So
+  update dumps by renaming finished files into place.
+- A skipped object doesn't fail the load, so look at `skipped`.
+- The commands clear each list and then refill it. A router that applies them one by one has no
+  list, or part of one, for a moment.
 
 ## Testing your program
 A test that says `with prefixfilter` gets a fake mirror and a fake output. `Mirror.put(source, file,
