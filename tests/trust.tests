@@ -1,0 +1,87 @@
+// Loads RIPE, which has one doubtful dump, and RADB, where a stranger has registered AS-A.
+
+import prefixfilter { Expansion, Mirror, Registry }
+
+with prefixfilter
+
+const run_together = "as-set: AS-A / members: AS1 / as-set: AS-B / members: AS2"
+
+// In RIPE's a.db, ` / ` stands for a line break.
+fn load_with(dump: Str, sources: [Str] = ["RIPE", "RADB"]) -> Registry {
+  Mirror.put("RIPE", "a.db", dump.replace(" / ", "\n") + "\n")
+  Mirror.put("RIPE", "routes.db", "route: 192.0.2.0/24\norigin: AS1")
+  Mirror.put(
+    "RADB",
+    "radb.db",
+    """
+      as-set: AS-A
+      members: AS666
+
+      as-set: AS-TOP
+      members: AS-A, AS2
+
+      route: 203.0.113.0/24
+      origin: AS666
+
+      route: 198.51.100.0/24
+      origin: AS2
+      """,
+  )
+  prefixfilter.load(sources)
+}
+
+fn entries(expansion: Expansion) -> List<Text> {
+  (expansion.filter.ipv4 + expansion.filter.ipv6).map(entry => "{entry}")
+}
+
+fn problems(expansion: Expansion) -> List<Text> { expansion.problems.map(problem => "{problem}") }
+
+fn skipped(registry: Registry) -> List<Text> { registry.skipped.map(place => "{place}") }
+
+// Returns the message that expanding the set fails with.
+fn refusal(registry: Registry, set: Str) -> Text? {
+  _ = registry.expand(set) catch e { return "{e}" }
+  none
+}
+
+test "a damaged top set fails with its place, whether or not a later source has it" {
+  registry = load_with(run_together)
+  expect skipped(registry) == ["RIPE/a.db:1"]
+  expect refusal(registry, "AS-A") == "AS-A is damaged at RIPE/a.db:1"
+  expect refusal(registry, "as-b") == "AS-B is damaged at RIPE/a.db:1"
+  expect registry.expand("AS-C") fails prefixfilter.UnknownSet { name: "AS-C" }
+}
+
+test "a damaged member adds nothing, and is reported with its place" {
+  dump = each(
+    run_together,
+    "person: X / as-set: as-a / members: AS1",
+    "as-set: AS-A junk / members: AS1",
+    "route-set: AS-A / members: AS1",
+  )
+
+  expansion = load_with(dump).expand("AS-TOP")
+  expect entries(expansion) == ["198.51.100.0/24"]
+  expect expansion.sets == ["AS-TOP"]
+  expect problems(expansion) == ["AS-TOP lists AS-A, which is damaged at RIPE/a.db:1"]
+}
+
+test "damage in a less trusted source doesn't count" {
+  expansion = load_with(run_together, ["RADB", "RIPE"]).expand("AS-TOP")
+  expect entries(expansion) == ["198.51.100.0/24", "203.0.113.0/24"]
+  expect expansion.problems.is_empty()
+}
+
+test "a set isn't damaged if its source also has it well-formed" {
+  registry = load_with("{run_together} /  / as-set: AS-A / members: AS1")
+  expansion = registry.expand("AS-A")
+  expect entries(expansion) == ["192.0.2.0/24"] and expansion.problems.is_empty()
+  expect refusal(registry, "AS-B") == "AS-B is damaged at RIPE/a.db:1"
+}
+
+test "the first part of a set that a blank line tore in two counts" {
+  registry = load_with("as-set: AS-A / members: AS1 /    / members: AS2")
+  expansion = registry.expand("AS-A")
+  expect entries(expansion) == ["192.0.2.0/24"] and expansion.problems.is_empty()
+  expect skipped(registry) == ["RIPE/a.db:4"]
+}
