@@ -51,6 +51,20 @@ spec fn are_sets_of(sets: Map<Text, List<Member>>, sources: [Source]) -> Bool {
     }
 }
 
+// Whether each of the registry's sets is from the first source whose dumps give a set that name.
+pub spec fn heeds_trust(registry: Registry, sources: [Source]) -> Bool {
+  every name: Text {
+    every i, source in sources {
+      is_first = source.mentions_set(name) and every j in 0..i { not sources[j].mentions_set(name) }
+      if is_first and registry.sets.has(name) {
+        source.has_set(name) and every member: Member {
+          registry.sets[name].has(member) == source.has_member(name, member)
+        }
+      }
+    }
+  }
+}
+
 // Whether these are the sources' AS numbers, each with its routes from all of them.
 spec fn are_origins_of(origins: Map<u32, List<Prefix>>, sources: [Source]) -> Bool {
   (every number: u32 {

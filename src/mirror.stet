@@ -43,10 +43,13 @@ pub fn load(sources: [Str]) -> Registry fails LoadError uses Mirror {
     every Mirror.read(_, _) returned answer { answer is :ok(_) }
   }
 
-  // The registry is made of every dump of every source, in the caller's order.
+  // The registry is made of every dump of every source, in the caller's order. However a set is
+  // damaged, one from a less trusted source never takes its place.
   claim if succeeds {
     any loaded: List<Source> {
-      are_loaded(sources, loaded) and registry.is_made_of(result, loaded)
+      are_loaded(sources, loaded)
+        and registry.is_made_of(result, loaded)
+        and registry.heeds_trust(result, loaded)
     }
   }
 

@@ -32,6 +32,11 @@ pub spec fn defines(object: Paragraph, name: Text) -> Bool {
         and names_set(name, :route_set))
 }
 
+// Whether the object gives this name to a set, however badly it's written.
+spec fn mentions(object: Paragraph, name: Text) -> Bool {
+  object.items("as-set").has(name) or object.items("route-set").has(name)
+}
+
 spec fn lists(set: Paragraph, member: Member) -> Bool {
   kind: SetKind = if set.has_class("as-set") { :as_set } else { :route_set }
   any item in set.items("members") + set.items("mp-members") { spells_member(item, kind, member) }
@@ -77,6 +82,10 @@ pub spec fn Dump.objects(self) -> [Filed] {
 
 pub spec fn has_route_object(dump: [u8], route: Route) -> Bool {
   any object in rpsl.objects_in(dump) else [] { registers(object, route) }
+}
+
+pub spec fn Source.mentions_set(self, name: Text) -> Bool {
+  any filed in @dumps.flat_map(dump => dump.objects()) { mentions(filed.object, name) }
 }
 
 // Whether the source holds all that its dumps say, and nothing else.

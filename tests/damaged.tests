@@ -58,10 +58,16 @@ const own_prefixes: List<Text> = ["10.0.0.0/24", "10.0.2.0/24", "2001:db8::/32"]
 // `with_skipped` and `silently_shorter` both lack some of the customer's routes, or their set.
 type Outcome = refused | exact | with_skipped | silently_shorter | wider
 
-fn outcome_of(dump: [u8]) -> Outcome {
+// In RADB, a stranger has registered the names of the customer's sets.
+fn outcome_of(dump: [u8], sources: [Str] = ["RIPE"]) -> Outcome {
   Mirror.put("RIPE", "ripe.db", "")
+  Mirror.put(
+    "RADB",
+    "radb.db",
+    "route-set: RS-TOP\nmembers: AS645\n\nas-set: AS-SUBNET\nmembers: AS645",
+  )
   Mirror.read.answer_next(:ok(copy dump))
-  registry = prefixfilter.load(["RIPE"]) catch _ { return :refused }
+  registry = prefixfilter.load(sources) catch _ { return :refused }
   filter = registry.expand("RS-TOP").filter catch _ { Filter.of([]) }
   entries: List<Text> = (filter.ipv4 + filter.ipv6).map(entry => "{entry}")
   if entries == own_prefixes { return :exact }
@@ -87,7 +93,7 @@ test "however a dump's lines end, it's read in full or refused" {
 }
 
 fn is_harmless_or_seen(lines: [Str]) -> Bool {
-  outcome_of(lines.join("\n")) is :exact | :refused | :with_skipped
+  outcome_of(lines.join("\n"), ["RIPE", "RADB"]) is :exact | :refused | :with_skipped
 }
 
 test "a lost blank line lets no stranger in, and drops no route in silence" {

@@ -15,8 +15,21 @@ const set_names: List<Text> = ["RS-TOP", "AS-A", "AS1:AS-B"]
 
 type Item = set(Trio) | origin(Trio) | block(Trio) | absent_set
 
+type Damage =
+  | after_a_person
+  | after_a_tail
+  | before_a_route
+  | extra_word
+  | wrong_class
+  | joined(Trio)
+
 // The Pair of a route or an aut-num is its maintainer, and that of a set is the one that it trusts.
-type Body = route(Trio, Trio, Pair) | aut_num(Trio, Pair) | set(Trio, List<Item>, Pair?) | malformed
+type Body =
+  | route(Trio, Trio, Pair)
+  | aut_num(Trio, Pair)
+  | set(Trio, List<Item>, Pair?)
+  | damaged_set(Trio, Damage)
+  | malformed
 
 data Placed { source: Trio, file: Trio, body: Body }
 
@@ -26,6 +39,24 @@ fn Item.written(self) -> Text {
     :origin(origin) => as_names[origin]
     :block(block) => blocks[block]
     :absent_set => "AS-GONE"
+  }
+}
+
+fn class_of(set: Trio) -> Str {
+  if set == 0 { "route-set" } else { "as-set" }
+}
+
+fn damaged(set: Trio, damage: Damage) -> Text {
+  name = set_names[set].lower_ascii()
+  rest = "members: {as_names.join(", ")}\nmbrs-by-ref: ANY"
+  whole = "{class_of(set)}: {name}\n{rest}"
+  match damage {
+    :after_a_person => "person: X\n{whole}"
+    :after_a_tail => "source: X\n{whole}"
+    :before_a_route => "{whole}\nroute: {blocks[0]}\norigin: AS1"
+    :extra_word => "{class_of(set)}: junk,\n {name}\n{rest}"
+    :wrong_class => "{if set == 0 { "AS-SET" } else { "ROUTE-SET" }}: {name}\n{rest}"
+    :joined(other) => "{whole}\n{class_of(other)}: {set_names[other]}\n{rest}"
   }
 }
 
@@ -39,26 +70,34 @@ fn Body.written(self) -> Text {
     }
     :aut_num(origin, maintainer) => "aut-num: {as_names[origin]}\n{joins}{maintainer}"
     :set(set, items, trusted) => {
-      class = if set == 0 { "route-set" } else { "as-set" }
       members = items.map(item => item.written().lower_ascii()).join(", # A comment\n  ")
       by_ref = if trusted is some(maintainer) { "\nmbrs-by-ref: MNT-{maintainer}" } else { "" }
-      "{class}: {set_names[set]}\nmembers: {members}{by_ref}"
+      "{class_of(set)}: {set_names[set]}\nmembers: {members}{by_ref}"
     }
+    :damaged_set(set, damage) => damaged(set, damage)
     :malformed => "route: 10.0.0.1/24\norigin: AS1"
   }
 }
 
-// Writes the objects, which are in the order that they'll be read. Returns where the unusable ones
-// are.
-fn put_in_mirror(objects: [Placed]) -> List<Text> {
-  var skipped = List<Text>()
+fn Body.defines(self, set: Int) -> Bool { self is :set(defined, _, _) and defined == set }
+
+fn Body.damages(self, set: Int) -> Bool {
+  self is :damaged_set(first, damage) and (first == set or damage is :joined(next) and next == set)
+}
+
+data Skipped { object: Placed, place: Text }
+
+// Writes the objects, which are in the order that they'll be read. Returns the unusable ones.
+fn put_in_mirror(objects: [Placed]) -> List<Skipped> {
+  var skipped = List<Skipped>()
   for source in 0..3 {
     var defined = Set<Int>()
     for file in 0..3 {
       var dump = "% A header\n\n"
       for object in objects.filter(it => it.source == source and it.file == file) {
-        if object.body is :malformed or object.body is :set(set, _, _) and not defined.add(set) {
-          skipped.push("S{source}/{file}.db:{dump.count("\n") + 1}")
+        if object.body is :malformed | :damaged_set(_, _)
+            or object.body is :set(set, _, _) and not defined.add(set) {
+          skipped.push(Skipped { object, place: "S{source}/{file}.db:{dump.count("\n") + 1}" })
         }
 
         dump.add("{object.body.written()}\n\n")
@@ -71,9 +110,10 @@ fn put_in_mirror(objects: [Placed]) -> List<Text> {
   skipped
 }
 
-// Returns none if no source has the set.
+// Returns none if no source has the set, or the first that does only has it damaged.
 fn members_of(objects: [Placed], set: Int) -> List<Item>? {
-  first = try objects.first_where(it => it.body is :set(defined, _, _) and defined == set)
+  deciding = try objects.first_where(it => it.body.defines(set) or it.body.damages(set))
+  first = try objects.first_where(it => it.source == deciding.source and it.body.defines(set))
   :set(_, listed, trusted) = first.body else panic("it's a set")
   var members = listed
   for object in objects.filter(it => it.source == first.source) {
@@ -87,6 +127,11 @@ fn members_of(objects: [Placed], set: Int) -> List<Item>? {
   }
 
   Set.of(members).keys()
+}
+
+fn damaged_at(objects: [Placed], skipped: [Skipped], set: Int) -> Text? {
+  if members_of(objects, set) is not none { return none }
+  skipped.first_where(it => it.object.body.damages(set))?.place
 }
 
 fn is_allowed(set: Int, item: Item) -> Bool {
@@ -117,11 +162,11 @@ fn exists(objects: [Placed], item: Item) -> Bool {
     :route(block, origin, _) => item == :origin(origin) or item == :block(block)
     :aut_num(origin, _) => item == :origin(origin)
     :set(set, _, _) => item == :set(set)
-    :malformed => false
+    :damaged_set(_, _) | :malformed => false
   })
 }
 
-fn problems_in(objects: [Placed], sets: [Int]) -> List<Text> {
+fn problems_in(objects: [Placed], skipped: [Skipped], sets: [Int]) -> List<Text> {
   var problems = List<Text>()
   for set in sets {
     cycle = sets.filter(other => reaches(objects, set, other) and reaches(objects, other, set))
@@ -133,6 +178,8 @@ fn problems_in(objects: [Placed], sets: [Int]) -> List<Text> {
       listing = "{set_names[set]} lists {item.written()}"
       if not is_allowed(set, item) {
         problems.push("{listing.upper_ascii()} unsupported")
+      } else if item is :set(member) and damaged_at(objects, skipped, member) is some(place) {
+        problems.push("{listing} damaged at {place}")
       } else if not exists(objects, item) {
         problems.push("{listing.upper_ascii()} missing")
       }
@@ -156,10 +203,19 @@ test "a scattered mirror gives the model's filters, problems and skipped objects
   objects = drawn.sorted_by(it => (it.source, it.file))
   skipped = put_in_mirror(objects)
   registry = prefixfilter.load(["S0", "S1", "S2"])
-  expect registry.skipped.map(place => "{place}") == skipped
+  expect registry.skipped.map(place => "{place}") == skipped.map(it => it.place)
 
   all: List<Int> = [0, 1, 2]
   for top in all {
+    if damaged_at(objects, skipped, top) is some(place) {
+      _ = registry.expand(set_names[top]) catch e {
+        expect "{e}" == "{set_names[top]} is damaged at {place}"
+        continue
+      }
+
+      panic("a damaged set was expanded")
+    }
+
     if members_of(objects, top) is none {
       expect registry.expand(set_names[top]) fails prefixfilter.UnknownSet { .. }
       continue
@@ -168,7 +224,7 @@ test "a scattered mirror gives the model's filters, problems and skipped objects
     expansion = registry.expand(set_names[top])
     sets = all.filter(set => set == top or reaches(objects, top, set))
     expect expansion.sets.sorted() == sets.map(set => set_names[set]).sorted()
-    expect expansion.problems.map(summary).sorted() == problems_in(objects, sets).sorted()
+    expect expansion.problems.map(summary).sorted() == problems_in(objects, skipped, sets).sorted()
 
     items =
       sets.flat_map(set => (members_of(objects, set) else []).filter(it => is_allowed(set, it)))
