@@ -11,6 +11,8 @@ None.
 5. Every cycle and every missing member under a customer's set is reported.
 6. A mirror that can't be read never turns into a shorter filter.
 7. Only the mirror folders are read, and only the chosen path is written.
+8. A set whose name a more trusted source has, even damaged, never comes from a less trusted one.
+9. Every damaged set that a customer's sets list is reported.
 
 ## Other rules
 - Listing a prefix doesn't register it. It needs a route object, and is otherwise reported as
@@ -28,8 +30,15 @@ None.
 - A route object is malformed if its prefix has bits set after its length or is of the other family,
   or if it hasn't exactly one origin.
 - An object is malformed unless its first attribute, and no other, is named for a class of RPSL. So
-  two that run together are both skipped, and so is the tail of one that a blank line tore in two.
+  two that run together are both skipped, and so is the tail of one that a blank line tore in two. Its
+  first part counts.
 - If one source has two sets of one name, the first counts, and the second is listed as skipped.
+- A set is damaged in a source if a skipped object there has its name among the items of any `as-set`
+  or `route-set` attribute, and that source has no well-formed set of that name. Its place is that of
+  the first such object. The first source where a name is either well-formed or damaged decides.
+- A damaged member isn't among an expansion's `sets`. It's reported as damaged, and not as missing,
+  once for each set that lists it. A route-set that an as-set lists is reported as one that can't be
+  expanded, damaged or not.
 - An AS number is missing only if it has neither a route object nor an aut-num.
 - `AS-ANY` and `RS-ANY` are names like any other, so they're reported as missing.
 - A route object or an aut-num joins a set by `member-of` only if the set is in the same source, and

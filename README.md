@@ -2,7 +2,7 @@
 
 A Stet package that builds a customer's IPv4 and IPv6 prefix filter from a local mirror of a routing
 registry. It follows their as-set or route-set down to the route objects, merges neighboring prefixes
-into entries with length ranges, and reports cycles and missing members.
+into entries with length ranges, and reports cycles and missing or damaged members.
 
 ## Using it
 Add it with `stet add DIR net/prefixfilter`, and write `may use files` below its entry in
@@ -49,7 +49,7 @@ demo/main.stet does the same from a command line:
 | Call | What it does |
 |-|-|
 | `load(sources)` | Reads those sources through the `Mirror` port. It fails if any of their files can't be read, isn't RPSL or stops in the middle of a line. Malformed objects are left out, and listed in `skipped`. |
-| `registry.expand(set)` | Returns the `filter`, the `sets` that went into it, and their `problems`. It fails only if there's no such set. |
+| `registry.expand(set)` | Returns the `filter`, the `sets` that went into it, and their `problems`. It fails only with `UnknownSet`, if there's no such set, or `DamagedSet`. |
 | `write(filter, list_name)` | Saves `filter.commands(list_name)` through the `Output` port. `OutputFile` does that atomically, by way of a hidden file beside the chosen one. |
 | `filter.ipv4`, `filter.ipv6` | The entries, each with a `prefix`, a `min_length` and a `max_length`, for writing another router's syntax. |
 | `filter.permits(prefix)` | Says whether a route would get in. `Prefix.parse` makes a prefix. |
@@ -59,8 +59,10 @@ demo/main.stet does the same from a command line:
 The mirror has a folder for each source, with uncompressed RPSL dumps directly inside it. Every file
 there is read, apart from hidden ones and those whose names end in CURRENTSERIAL. Subfolders aren't.
 
-Route objects count from every source that you name, and a set comes from the first that has it.
-NOTES.md has the finer rules.
+Route objects count from every source that you name, and a set comes from the first that has it. If
+that source has it only in a skipped object, the set is damaged, and no later source's takes its
+place. Expanding it fails, and as a member it adds nothing and is among the `problems`. Either way
+you're told where the object is. NOTES.md has the finer rules.
 
 Each dump is read into memory in turn. Making, loading and filtering a mirror of two million routes
 and 65,000 sets takes about 4 seconds and 400 MB.
@@ -103,17 +105,22 @@ From the mirror to the registry:
   names mean what they spell, and no valid prefix is refused.
 - An AS has exactly the prefixes of the well-formed route objects that name it as their origin, in
   any of the sources.
-- A set comes from the first source that has it. Its members are exactly those that it lists, and
-  those that it admits by `member-of` from that source.
+- A set comes from the first source whose dumps have its name in an `as-set` or `route-set`
+  attribute, and never from a later one. If it's well-formed there, its members are exactly those
+  that it lists, and those that it admits by `member-of` from that source. If not, it's damaged, at
+  the first skipped object there that names it.
 - `skipped` has the place of each malformed route object, aut-num or set, each object of no known
   class or of two, and each set that its source already had, and no others.
 
 From the registry to the filter:
-- Expansion always ends, and visits exactly the sets that the top set reaches, once each.
+- Expansion fails exactly when the top set is unknown or damaged. It says which, and gives a damaged
+  one's place.
+- Expansion always ends, and visits exactly the undamaged sets that the top set reaches, once each.
 - The filter, length ranges included, permits exactly the registered prefixes that those sets name.
   `Filter.of` permits exactly the prefixes that it's given.
 - Each entry's range lies between its prefix length and its family's maximum.
-- Every missing or unsupported member of those sets is reported as such, and no other member is.
+- Every missing, unsupported or damaged member of those sets is reported as such, a damaged one with
+  its place, and no other member is.
 
 From the filter to the file:
 - The commands clear each family's list, and then permit each entry's own prefix and range, or deny
@@ -142,13 +149,14 @@ On disk:
 
 ## What's only tested
 - That the definitions above say what was meant, by examples and by two slow models that go from
-  dumps' text to filters. One also checks the problems and `skipped`.
+  dumps' text to filters. One also checks the problems, damaged sets and `skipped`.
 - Which sets are reported as a cycle, against a plain search. No claim says that any are.
 - That a dump with a cut line, other line ends, or a lost or added blank line lets no stranger in,
-  and either gives the same filter, fails, or has something in `skipped`. That's tried on a mirror
-  of one source. With more, a set that's lost can come from the next.
+  and either gives the same filter, fails, or has something in `skipped`. Blank lines are tried with
+  a stranger's sets in a second source, and the rest with one source.
 - That long lists and overlapping ranges take memory in step with their size.
-- That each problem is reported only once, the order of `skipped`, and which error a failed load gives.
+- That each problem is reported only once, the order of `skipped`, which error a failed load gives,
+  and the wording of messages.
 - That neighbors do get merged, and that no two entries overlap.
 - What the commands mean, against a model of a router. No real router has loaded them.
 - That a crash or a failing disk leaves the old filter or the new one.

@@ -16,6 +16,7 @@ import ./src/rpsl
 import ./src/source { Route, Source }
 
 pub type BadListName = filter.BadListName
+pub type DamagedSet = registry.DamagedSet
 pub type Entry = entry.Entry
 pub type Expansion = registry.Expansion
 pub type Family = prefix.Family

@@ -2,15 +2,18 @@
 
 part of registry
 
-// Routes count from every source. A set comes from the first source that has one of its name, so
-// that nobody can add to it by registering that name in a less trusted one.
+// Routes count from every source. A set comes from the first source that has one of its name, even
+// a damaged one, so that nobody can take it over by registering that name in a less trusted source.
 pub fn combine(take sources: List<Source>) -> Registry {
   claim is_made_of(result, sources)
+  claim if every source in sources { holds_its_dumps(source) } { heeds_trust(result, sources) } by {
+    trust_is_heeded(result, sources)
+  }
 
-  var sets = Map<Text, List<Member>>(), origins = Map<u32, List<Prefix>>()
-  var prefixes = List<Prefix>(), skipped = List<Place>()
+  var sets = Map<Text, List<Member>>(), damaged = Map<Text, Place>()
+  var origins = Map<u32, List<Prefix>>(), prefixes = List<Prefix>(), skipped = List<Place>()
   for at, source in take sources {
-    invariant are_sets_of(sets, (old sources)[..at])
+    invariant are_sets_of(sets, damaged, (old sources)[..at])
 
     // What the earlier sources gave an AS number outlasts the later ones.
     invariant are_origins_of(origins, (old sources)[..at])
@@ -20,35 +23,51 @@ pub fn combine(take sources: List<Source>) -> Registry {
 
     invariant skipped == (old sources)[..at].flat_map(earlier => earlier.skipped)
 
-    add_sets(edit sets, source)
+    add_sets(edit sets, edit damaged, source)
     add_origins(edit origins, source)
     add_prefixes(edit prefixes, source)
     skipped.extend(source.skipped)
   }
 
-  Registry { sets, origins, routes: RouteIndex.of(prefixes), skipped }
+  Registry { sets, damaged, origins, routes: RouteIndex.of(prefixes), skipped }
 }
 
 // Whether the registry has all that these sources do, and nothing else.
 pub spec fn is_made_of(registry: Registry, sources: [Source]) -> Bool {
-  are_sets_of(registry.sets, sources)
+  are_sets_of(registry.sets, registry.damaged, sources)
     and are_origins_of(registry.origins, sources)
     and (every prefix: Prefix { registry.routes.has(prefix) == has_prefix(sources, prefix) })
     and registry.skipped == sources.flat_map(source => source.skipped)
 }
 
-// Whether these are the sources' sets, each with the members that it has in the first of them.
-spec fn are_sets_of(sets: Map<Text, List<Member>>, sources: [Source]) -> Bool {
+// Whether these are the sources' sets, each as it is in the first of them that knows its name.
+spec fn are_sets_of(
+  sets: Map<Text, List<Member>>,
+  damaged: Map<Text, Place>,
+  sources: [Source],
+) -> Bool {
   (every name: Text {
-    sets.has(name) == any source in sources { source.has_set(name) }
+    (sets.has(name) or damaged.has(name)) == any source in sources { source.knows_set(name) }
   })
+    and (every name: Text { not (sets.has(name) and damaged.has(name)) })
     and every name: Text {
       every i, source in sources {
-        if source.has_set(name) and every j in 0..i { not sources[j].has_set(name) } {
-          every member: Member { sets[name].has(member) == source.has_member(name, member) }
+        if source.knows_set(name) and every j in 0..i { not sources[j].knows_set(name) } {
+          is_as_in(source, name, sets.get(name), damaged.get(name))
         }
       }
     }
+}
+
+// A set is damaged only if its source doesn't also have it well-formed.
+spec fn is_as_in(source: Source, name: Text, members: List<Member>?, damage: Place?) -> Bool {
+  if source.has_set(name) {
+    damage is none
+      and members is some(found)
+      and every member: Member { found.has(member) == source.has_member(name, member) }
+  } else {
+    members is none and damage == source.skipped_sets.get(name)
+  }
 }
 
 // Whether each of the registry's sets is from the first source whose dumps give a set that name.
@@ -62,6 +81,17 @@ pub spec fn heeds_trust(registry: Registry, sources: [Source]) -> Bool {
         }
       }
     }
+  }
+}
+
+proof fn trust_is_heeded(registry: Registry, sources: [Source]) {
+  require is_made_of(registry, sources), every source in sources { holds_its_dumps(source) }
+  claim heeds_trust(registry, sources)
+
+  prove every i in 0..sources.size {
+    every name: Text { sources[i].knows_set(name) == sources[i].mentions_set(name) }
+  } by {
+    no_set_is_overlooked(sources[i])
   }
 }
 
@@ -90,23 +120,33 @@ spec fn has_prefix(sources: [Source], prefix: Prefix) -> Bool {
   }
 }
 
-fn add_sets(edit sets: Map<Text, List<Member>>, source: Source) {
+fn add_sets(edit sets: Map<Text, List<Member>>, edit damaged: Map<Text, Place>, source: Source) {
   claim every name: Text {
-    sets.has(name) == ((old sets).has(name) or source.has_set(name))
-  }
-
-  claim every name: Text {
-    if (old sets).has(name) { sets.get(name) == (old sets).get(name) }
-  }
-
-  claim every name: Text {
-    if not (old sets).has(name) and source.has_set(name) {
-      every member: Member { sets[name].has(member) == source.has_member(name, member) }
+    if (old sets).has(name) or (old damaged).has(name) {
+      sets.get(name) == (old sets).get(name) and damaged.get(name) == (old damaged).get(name)
+    } else {
+      is_as_in(source, name, sets.get(name), damaged.get(name))
     }
   }
 
-  for name, members in source.sets() {
-    if not sets.has(name) { sets[name] = members }
+  own = source.sets()
+  for name, members in own {
+    invariant every other: Text {
+      is_new = not _rest.has(other) and not (old sets).has(other) and not damaged.has(other)
+      sets.get(other) == if is_new { own.get(other) } else { (old sets).get(other) }
+    }
+
+    if not sets.has(name) and not damaged.has(name) { sets[name] = members }
+  }
+
+  for name, place in source.skipped_sets {
+    invariant every other: Text {
+      is_new = not _rest.has(other) and not sets.has(other) and not (old damaged).has(other)
+      damaged.get(other)
+        == if is_new { source.skipped_sets.get(other) } else { (old damaged).get(other) }
+    }
+
+    if not sets.has(name) and not damaged.has(name) { damaged[name] = place }
   }
 }
 

@@ -12,10 +12,23 @@ pub UnknownSet is Shown {
   fn text(self) -> Text { "no source has a set named {@name}" }
 }
 
-// Builds the filter for an as-set or a route-set. An unknown set fails, and doesn't give an empty
-// filter, since a slip in its name would then drop all of the customer's routes.
-pub fn Registry.expand(self, top_set: Str) -> Expansion fails UnknownSet uses nothing {
+// The first source with this set has it only in skipped objects, and `place` is the first of them.
+pub data DamagedSet { name: Text, place: Place }
+
+pub DamagedSet is Shown {
+  fn text(self) -> Text { "{@name} is damaged at {@place}" }
+}
+
+// Builds the filter for an as-set or a route-set. An unknown or damaged set fails, since an empty
+// filter would drop all of the customer's routes.
+pub fn Registry.expand(self, top_set: Str) -> Expansion fails UnknownSet | DamagedSet uses nothing {
   claim fails == not @has_set(top_set.upper_ascii())
+  claim if @damaged.get(top_set.upper_ascii()) is some(place) {
+    fails DamagedSet { name: top_set.upper_ascii(), place }
+  } else if fails {
+    fails UnknownSet { name: top_set.upper_ascii() }
+  }
+
   claim if succeeds { @reaches_exactly(top_set.upper_ascii(), result.sets) }
   claim if succeeds {
     every route: Prefix {
@@ -27,6 +40,7 @@ pub fn Registry.expand(self, top_set: Str) -> Expansion fails UnknownSet uses no
   claim terminates
 
   top = top_set.upper_ascii()
+  if @damaged.get(top) is some(place) { fail DamagedSet { name: top, place } }
   if not @has_set(top) { fail UnknownSet { name: top } }
   sets = @sets_under(top)
   problems = @cycles(sets).map(cycle => Problem.cycle(cycle)) + @member_problems(sets)

@@ -76,6 +76,10 @@ pub data Dump { file: Text, bytes: List<u8> }
 // An object, and the file that it's in.
 pub spec data Filed { file: Text, object: Paragraph }
 
+spec fn Filed.is_at(self, place: Place, source_name: Text) -> Bool {
+  place.source == source_name and place.file == @file and place.line_number == @object.line_number
+}
+
 pub spec fn Dump.objects(self) -> [Filed] {
   (rpsl.objects_in(@bytes) else []).map(object => Filed { file: @file, object })
 }
@@ -98,6 +102,7 @@ spec fn Source.holds(self, objects: [Filed]) -> Bool {
     and @holds_sets(objects)
     and @holds_applicants(objects)
     and @holds_skipped(objects)
+    and @holds_skipped_sets(objects)
 }
 
 spec fn Source.holds_routes(self, objects: [Filed]) -> Bool {
@@ -133,13 +138,28 @@ spec fn Source.holds_applicants(self, objects: [Filed]) -> Bool {
 
 spec fn Source.holds_skipped(self, objects: [Filed]) -> Bool {
   every place: Place {
-    @skipped.has(place)
-      == (place.source == @name and any at, filed in objects {
-        place.file == filed.file
-          and place.line_number == filed.object.line_number
-          and is_left_out(filed.object, objects[..at])
-      })
+    @skipped.has(place) == any at, filed in objects {
+      filed.is_at(place, @name) and is_left_out(filed.object, objects[..at])
+    }
   }
+}
+
+spec fn Source.holds_skipped_sets(self, objects: [Filed]) -> Bool {
+  (every name: Text { @skipped_sets.has(name) == is_skipped(objects, name) }) and every name: Text {
+    every at, filed in objects {
+      if skips_set(filed.object, objects[..at], name) and not is_skipped(objects[..at], name) {
+        @skipped_sets.get(name) is some(place) and filed.is_at(place, @name)
+      }
+    }
+  }
+}
+
+spec fn is_skipped(objects: [Filed], name: Text) -> Bool {
+  any at, filed in objects { skips_set(filed.object, objects[..at], name) }
+}
+
+spec fn skips_set(object: Paragraph, earlier: [Filed], name: Text) -> Bool {
+  is_left_out(object, earlier) and mentions(object, name)
 }
 
 spec fn is_left_out(object: Paragraph, earlier: [Filed]) -> Bool {

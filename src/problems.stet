@@ -6,9 +6,10 @@ part of registry
 pub data Listing { set: Text, member: Member }
 
 pub type Problem =
-  | cycle(List<Text>)     // These sets all reach each other, or this one set lists itself.
-  | missing(Listing)      // No source has the set, the AS number, or a route object in the range.
+  | cycle(List<Text>)  // These sets all reach each other, or this one set lists itself.
+  | missing(Listing)  // No source has the set, the AS number, or a route object in the range.
   | unsupported(Listing)  // The member is malformed, or isn't of a kind that the set may list.
+  | damaged(Listing, Place)  // The member's first source has it only in a skipped object.
 
 pub Problem is Shown {
   fn text(self) -> Text {
@@ -16,6 +17,8 @@ pub Problem is Shown {
       :cycle([set]) => "{set} lists itself"
       :cycle(sets) => "{sets.join(", ")} refer to each other in a cycle"
       :missing(listing) => "{listing.set} lists {listing.member}, which isn't registered"
+      :damaged(listing, place) =>
+        "{listing.set} lists {listing.member}, which is damaged at {place}"
       :unsupported(listing) => {
         // Anyone can register a set, so this text could be anything.
         member = printf.replace_control_chars("{listing.member}")
@@ -52,7 +55,7 @@ fn Registry.is_missing(self, member: Member) -> Bool {
   }
 
   match member {
-    :set(name) => not @has_set(name)
+    :set(name) => not @has_set(name) and not @damaged.has(name)
     :origin(number) => not @origins.has(number)
     :routes(entry) => not @routes.has_match(entry)
     :unsupported(_) => false
@@ -67,20 +70,29 @@ fn Registry.member_problems(self, sets: [Text]) -> List<Problem> {
 
 fn Registry.problem_with(self, listing: Listing) -> Problem? {
   if listing.member is :unsupported(_) { return :unsupported(listing) }
+  if listing.member is :set(name) and @damaged.get(name) is some(place) {
+    return :damaged(listing, place)
+  }
+
   if @is_missing(listing.member) { :missing(listing) } else { none }
 }
 
-// Whether `problems` has each member of `sets` that's missing or unsupported, and no others.
+// Whether `problems` has each member of `sets` that's missing, unsupported or damaged, and no
+// others.
 spec fn Registry.reports_members(self, sets: [Text], problems: [Problem]) -> Bool {
   every listing: Listing {
     is_listed = sets.has(listing.set) and @members(listing.set).has(listing.member)
     problems.has(:missing(listing)) == (is_listed and @lacks(listing.member))
       and problems.has(:unsupported(listing)) == (is_listed and listing.member is :unsupported(_))
+      and every place: Place {
+        problems.has(:damaged(listing, place))
+          == (is_listed and listing.member is :set(name) and @damaged.get(name) == place)
+      }
   }
 }
 
 spec fn Registry.lacks(self, member: Member) -> Bool {
-  member is :set(name) and not @sets.has(name)
+  member is :set(name) and not @sets.has(name) and not @damaged.has(name)
     or member is :origin(number) and not @origins.has(number)
     or member is :routes(_) and every route: Prefix { not @names(member, route) }
 }

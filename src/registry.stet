@@ -9,16 +9,19 @@ import ./filter { Filter }
 import ./member { Member }
 import ./prefix { Prefix }
 import ./route_index { RouteIndex }
-import ./source { Place, Route, Source }
+import ./source { Place, Route, Source, holds_its_dumps, no_set_is_overlooked }
 
 // The sets and routes of a mirror. Load it once, and use it for every customer.
 pub type Registry {
   sets: Map<Text, List<Member>>,
+  // The sets that their first source has only in a skipped object, and where that is.
+  damaged: Map<Text, Place>,
   origins: Map<u32, List<Prefix>>,
   routes: RouteIndex,
   // The objects that were left out as malformed or repeated.
   pub readonly skipped: List<Place>,
 }
+  claim every name: Text { not (@sets.has(name) and @damaged.has(name)) }
 
 fn Registry.has_set(self, name: Str) -> Bool {
   claim result == @sets.has(name)

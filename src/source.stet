@@ -33,6 +33,8 @@ pub type Source {
   pub readonly routes: List<Route> = [],
   pub readonly as_numbers: List<u32> = [],
   pub readonly skipped: List<Place> = [],
+  // Each name that a skipped object gives to a set, and where the first such object is.
+  pub readonly skipped_sets: Map<Text, Place> = Map(),
 }
 
 pub fn Source.new(name: Str) -> Source {
@@ -86,15 +88,20 @@ fn Source.add_or_skip(edit self, file: Str, object: Object) {
   claim @name == old @name and identical(@dumps, old @dumps)
   claim adds(old self, self, object.written())
   claim adds_skipped(old self, self, Filed { file, object: object.written() })
+  claim adds_skipped_sets(old self, self, Filed { file, object: object.written() })
 
-  if not @add_object(object) {
-    @skipped.push(Place { source: @name, file, line_number: object.line_number })
+  if @add_object(object) { return }
+  place = Place { source: @name, file, line_number: object.line_number }
+  @skipped.push(place)
+  for name in object.items("as-set") + object.items("route-set") {
+    if not @skipped_sets.has(name) { @skipped_sets[name] = place }
   }
 }
 
 // Returns false if the object can't be used, and a filter might have depended on it.
 fn Source.add_object(edit self, object: Object) -> Bool {
   claim @name == old @name and identical(@dumps, old @dumps) and @skipped == old @skipped
+  claim identical(@skipped_sets, old @skipped_sets)
   claim adds(old self, self, object.written())
   claim result == not (old self).refuses(object.written())
 
@@ -176,6 +183,9 @@ pub spec fn Source.has_as(self, number: u32) -> Bool {
 }
 
 pub spec fn Source.has_set(self, name: Str) -> Bool { @set_objects.has(name) }
+
+// Whether it has a set of this name, either well-formed or damaged.
+pub spec fn Source.knows_set(self, name: Str) -> Bool { @has_set(name) or @skipped_sets.has(name) }
 
 // Whether this source's set lists the member, or the member asks to join and the set lets it.
 pub spec fn Source.has_member(self, name: Str, member: Member) -> Bool {

@@ -58,16 +58,26 @@ spec fn adds_skipped(before: Source, after: Source, filed: Filed) -> Bool {
   every place: Place {
     after.skipped.has(place)
       == (before.skipped.has(place)
-        or before.refuses(filed.object)
-          and place.source == before.name
-          and place.file == filed.file
-          and place.line_number == filed.object.line_number)
+        or before.refuses(filed.object) and filed.is_at(place, before.name))
+  }
+}
+
+spec fn adds_skipped_sets(before: Source, after: Source, filed: Filed) -> Bool {
+  every name: Text {
+    if before.refuses(filed.object)
+        and mentions(filed.object, name)
+        and not before.skipped_sets.has(name) {
+      after.skipped_sets.get(name) is some(place) and filed.is_at(place, before.name)
+    } else {
+      after.skipped_sets.get(name) == before.skipped_sets.get(name)
+    }
   }
 }
 
 proof fn one_more_object(before: Source, after: Source, objects: [Filed], filed: Filed) {
   require before.holds(objects), after.name == before.name
   require adds(before, after, filed.object), adds_skipped(before, after, filed)
+  require adds_skipped_sets(before, after, filed)
   claim after.holds(objects + [filed])
 
   longer = objects + [filed]
@@ -75,4 +85,29 @@ proof fn one_more_object(before: Source, after: Source, objects: [Filed], filed:
   prove after.holds_routes(longer)
   prove after.holds_applicants(longer)
   prove after.holds_skipped(longer)
+  prove after.holds_skipped_sets(longer)
+}
+
+// An object that gives a name to a set either defines that set, or is skipped.
+proof fn defines_or_is_malformed(object: Paragraph, name: Text) {
+  require mentions(object, name)
+  claim defines(object, name) or is_malformed(object)
+}
+
+pub proof fn no_set_is_overlooked(source: Source) {
+  spec objects = source.dumps.flat_map(dump => dump.objects())
+
+  require holds_its_dumps(source)
+
+  claim every name: Text { source.knows_set(name) == source.mentions_set(name) }
+
+  prove every name: Text {
+    every at in 0..objects.size {
+      if mentions(objects[at].object, name) {
+        defines(objects[at].object, name) or is_malformed(objects[at].object)
+      }
+    }
+  } by {
+    if mentions(objects[at].object, name) { defines_or_is_malformed(objects[at].object, name) }
+  }
 }

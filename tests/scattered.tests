@@ -194,6 +194,7 @@ fn summary(problem: prefixfilter.Problem) -> Text {
     :cycle(sets) => sets.sorted().join(" ")
     :missing(it) => "{it.set} lists {it.member}".upper_ascii() + " missing"
     :unsupported(it) => "{it.set} lists {it.member}".upper_ascii() + " unsupported"
+    :damaged(it, place) => "{it.set} lists {it.member} damaged at {place}"
   }
 }
 
@@ -208,7 +209,7 @@ test "a scattered mirror gives the model's filters, problems and skipped objects
   all: List<Int> = [0, 1, 2]
   for top in all {
     if damaged_at(objects, skipped, top) is some(place) {
-      _ = registry.expand(set_names[top]) catch e {
+      _ = registry.expand(set_names[top]) catch prefixfilter.DamagedSet(e) {
         expect "{e}" == "{set_names[top]} is damaged at {place}"
         continue
       }

@@ -49,6 +49,7 @@ test "a damaged top set fails with its place, whether or not a later source has 
   expect skipped(registry) == ["RIPE/a.db:1"]
   expect refusal(registry, "AS-A") == "AS-A is damaged at RIPE/a.db:1"
   expect refusal(registry, "as-b") == "AS-B is damaged at RIPE/a.db:1"
+  expect registry.expand(each("AS-A", "as-b")) fails prefixfilter.DamagedSet { .. }
   expect registry.expand("AS-C") fails prefixfilter.UnknownSet { name: "AS-C" }
 }
 
@@ -84,4 +85,19 @@ test "the first part of a set that a blank line tore in two counts" {
   expansion = registry.expand("AS-A")
   expect entries(expansion) == ["192.0.2.0/24"] and expansion.problems.is_empty()
   expect skipped(registry) == ["RIPE/a.db:4"]
+}
+
+test "a damaged member is reported once for each set that lists it, at its first skipped object" {
+  Mirror.put("RIPE", "b.db", "as-set: AS-A junk\n\nroute-set: RS-TOP\nmembers: AS-A, as-a, AS-TOP")
+  expect problems(load_with("person: X /  / {run_together}").expand("RS-TOP")) == [
+    "RS-TOP lists AS-A, which is damaged at RIPE/a.db:3",
+    "AS-TOP lists AS-A, which is damaged at RIPE/a.db:3",
+  ]
+}
+
+test "a damaged set's name doesn't change what a member of another kind means" {
+  registry = load_with("as-set: AS1 RS-A /  / as-set: AS-A / members: AS1, RS-A")
+  expansion = registry.expand("AS-A")
+  expect entries(expansion) == ["192.0.2.0/24"]
+  expect problems(expansion) == ["AS-A lists RS-A, which can't be expanded"]
 }
