@@ -101,3 +101,17 @@ test "a damaged set's name doesn't change what a member of another kind means" {
   expect entries(expansion) == ["192.0.2.0/24"]
   expect problems(expansion) == ["AS-A lists RS-A, which can't be expanded"]
 }
+
+test "a failed download fails the load, which names the dump" {
+  dump = each("404: Not Found", "Error: not found", "")
+  expect load_with(dump) fails prefixfilter.LoadError.empty("RIPE/a.db")
+}
+
+expect "{prefixfilter.LoadError.empty("RIPE/a.db")}" == "RIPE/a.db has no registry data"
+
+test "a comment, EOF or an object of some class is enough for a dump to load" {
+  dump = each("# nothing here", "EOF", "person: X", "route: junk")
+  registry = load_with(dump)
+  expect skipped(registry) == if dump == "route: junk" { ["RIPE/a.db:1"] } else { [] }
+  expect entries(registry.expand("AS-A")) == ["203.0.113.0/24"]
+}
