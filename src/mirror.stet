@@ -113,7 +113,8 @@ spec fn was_read(source_name: Str, dump: source.Dump) -> Bool {
     }
 }
 
-// Whether each listing so far had a dump in it, and each read gave whole lines of RPSL text.
+// Whether each listing so far had a dump in it, and each read gave whole lines of RPSL text,
+// with some sign that they came from a registry.
 spec fn is_mirror_sound() -> Bool {
   (every Mirror.list(_) returned answer {
     answer is :ok(files) and any file in files { not is_passed_over(file) }
@@ -122,6 +123,7 @@ spec fn is_mirror_sound() -> Bool {
       answer is :ok(dump)
         and (dump.last() == '\n' or dump.ends_with("\nEOF"))
         and rpsl.objects_in(dump) is not none
+        and rpsl.shows_registry_data(dump)
     }
 }
 

@@ -107,3 +107,46 @@ test "an added blank line lets no stranger in, and drops no route in silence" {
   at = each(0..lines.size)
   expect is_harmless_or_seen(lines[..at] + [each("", " \t")] + lines[at..])
 }
+
+// Lines that a download may hold. The last five only look like signs of a registry.
+table Line          | written: Str {
+  blank             | ""
+  spaces            | " \t"
+  hash_comment      | "# None"
+  indented_comment  | "  # None"
+  percent_comment   | "% None"
+  eof               | "EOF"
+  person            | "Person: X"
+  bad_route         | "route: junk"
+  deleted           | "*xxte: 10.0.0.0/8"
+  status            | "404: Not Found"
+  remark            | "Error: route # 100%"
+  eof_attribute     | "EOF: too soon"
+  longer_class      | "routes: none"
+  continued_eof     | " EOF"
+  continued_percent | " % done"
+}
+
+fn should_load(lines: [Line]) -> Bool {
+  var has_sign = false, is_in_object = false
+  for line in lines {
+    match line {
+      :blank | :spaces => is_in_object = false
+      :hash_comment | :indented_comment | :percent_comment => has_sign = true
+      :eof => (has_sign, is_in_object) = (true, false)
+      :person | :bad_route | :deleted =>
+        (has_sign, is_in_object) = (has_sign or not is_in_object, true)
+      :status | :remark | :eof_attribute | :longer_class => is_in_object = true
+      :continued_eof | :continued_percent => if not is_in_object { return false }
+    }
+  }
+
+  has_sign
+}
+
+test "any three lines load exactly if they're RPSL with a sign of registry data" {
+  (start, line_end) = each(("", "\n"), ("\u{feff}", "\r\n"))
+  lines = [each(Line.all), each(Line.all), each(Line.all)]
+  dump = start + lines.map(line => line.written + line_end).join("")
+  expect (outcome_of(dump) != :refused) == should_load(lines)
+}
