@@ -13,6 +13,7 @@ None.
 7. Only the mirror folders are read, and only the chosen path is written.
 8. A set whose name a more trusted source has, even damaged, never comes from a less trusted one.
 9. Every damaged set that a customer's sets list is reported.
+10. A dump with no sign of registry data never loads.
 
 ## Other rules
 - Listing a prefix doesn't register it. It needs a route object, and is otherwise reported as
@@ -22,7 +23,7 @@ None.
 - A range operator on a name, as in `RS-A^+` or `AS64500^24`, is reported, and adds nothing.
 - The mirror is RPSL text (RFC 2622 and 4012), with no sizes or checksums. So a dump that's cut
   between lines, or switches to CR line ends partway, goes unnoticed, and rule 6 doesn't cover it.
-- A skipped object doesn't fail the load.
+- Apart from rule 10, a skipped object doesn't fail the load.
 - The commands are for Cisco IOS and FRR. They clear each list and then refill it.
 - Names are compared without regard to case, and reported in upper case.
 - An as-set may list only AS numbers and as-sets. A route-set may also list route-sets and prefixes,
@@ -44,9 +45,11 @@ None.
 - A route object or an aut-num joins a set by `member-of` only if the set is in the same source, and
   its `mbrs-by-ref` names one of the object's maintainers, or ANY. A refused one isn't reported, since
   it's no fault of the set's.
-- Loading fails on a source with no dumps and on a dump with no bytes, since that's what a failed
-  download leaves. A dump that has only comments is fine.
-- Loading fails on a dump whose last line has no line break, unless that line is `EOF`.
+- Loading fails on a source with no dumps. It also fails, naming the dump, unless each has a comment
+  line, the line `EOF`, or an object whose first attribute is named for a class of RPSL. The mark of
+  a deleted object, as in `*xxte`, counts as a class.
+- Loading fails on a dump whose last line has no line break, unless that line is `EOF` and isn't its
+  only one.
 - A line of only spaces ends an object, as an empty one does. A line that says `EOF` does too.
 - Lines end in LF or CR LF. A dump with a CR in the middle of its first line fails the load, and in
   any other line a CR counts as a space.

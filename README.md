@@ -48,7 +48,7 @@ demo/main.stet does the same from a command line:
 
 | Call | What it does |
 |-|-|
-| `load(sources)` | Reads those sources through the `Mirror` port. It fails if any of their files can't be read, isn't RPSL or stops in the middle of a line. Malformed objects are left out, and listed in `skipped`. |
+| `load(sources)` | Reads those sources through the `Mirror` port. It fails if any of their files can't be read, isn't RPSL, stops in the middle of a line or has no sign of registry data. Malformed objects are left out, and listed in `skipped`. |
 | `registry.expand(set)` | Returns the `filter`, the `sets` that went into it, and their `problems`. It fails only with `UnknownSet`, if there's no such set, or `DamagedSet`. |
 | `write(filter, list_name)` | Saves `filter.commands(list_name)` through the `Output` port. `OutputFile` does that atomically, by way of a hidden file beside the chosen one. |
 | `filter.ipv4`, `filter.ipv6` | The entries, each with a `prefix`, a `min_length` and a `max_length`, for writing another router's syntax. |
@@ -58,6 +58,8 @@ demo/main.stet does the same from a command line:
 ## The mirror
 The mirror has a folder for each source, with uncompressed RPSL dumps directly inside it. Every file
 there is read, apart from hidden ones and those whose names end in CURRENTSERIAL. Subfolders aren't.
+Each dump has to show a sign of registry data: a comment line, the line `EOF`, or an object that
+starts with a class of RPSL. So one that holds only `404: Not Found`, or a line break, fails the load.
 
 Route objects count from every source that you name, and a set comes from the first that has it. If
 that source has it only in a skipped object, the set is damaged, and no later source's takes its
@@ -78,7 +80,8 @@ and 65,000 sets takes about 4 seconds and 400 MB.
 - The mirror has no sizes or checksums. A dump that's cut between lines, or switches to CR line ends
   partway, loads in silence, and a set that it lost can then come from a less trusted source. So
   update dumps by renaming finished files into place.
-- A skipped object doesn't fail the load, so look at `skipped`.
+- A skipped object doesn't fail the load, so look at `skipped`. One comment line is enough to show
+  that a dump is a registry's, even if all of its objects are skipped.
 - The commands clear each list and then refill it. A router that applies them one by one has no
   list, or part of one, for a moment.
 
@@ -100,7 +103,8 @@ From the mirror to the registry:
 - `load` asks only for the sources that you named. It reads every file that's listed for them, apart
   from hidden ones and serial numbers.
 - It succeeds exactly when there's a source, each has a plain folder name and a dump, and every dump
-  can be read, is RPSL, and ends with a line break or the line `EOF`.
+  can be read, is RPSL, has a sign of registry data, and ends with a line break, or with one and then
+  `EOF`.
 - Every object in every dump is read, with all of its lines. Prefixes, ranges, AS numbers and set
   names mean what they spell, and no valid prefix is refused.
 - An AS has exactly the prefixes of the well-formed route objects that name it as their origin, in

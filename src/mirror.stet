@@ -13,7 +13,7 @@ pub type LoadError =
   | no_sources
   | bad_source_name(Text)
   | unreadable(io.Error)
-  | empty(Text)  // This source has no dumps, or this dump has no bytes.
+  | empty(Text)  // This source has no dumps, or this dump has no sign of registry data.
   | not_rpsl(Place)
   | cut_short(Text)  // This dump stops in the middle of a line.
 
@@ -153,12 +153,16 @@ fn load_source(name: Str) -> Source fails LoadError {
 
     dump = read_file(name, file)
     if dump.is_empty() { fail :empty("{name}/{file}") }
-    loaded.add_dump(file, dump) catch e {
+    has_data = {
+      loaded.add_dump(file, dump)
+      rpsl.has_registry_data(dump)
+    } catch e {
       fail :not_rpsl(Place { source: name, file, line_number: e.line_number })
     }
 
     // Half of a line can name someone else, as AS645 does when it's all that's left of AS64500.
     if not dump.ends_with("\n") and not dump.ends_with("\nEOF") { fail :cut_short("{name}/{file}") }
+    if not has_data { fail :empty("{name}/{file}") }
   }
 
   loaded

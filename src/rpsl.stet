@@ -98,7 +98,7 @@ pub fn Reader.advance(edit self) -> Bool fails NotRpsl {
     if line.is_empty() or line == "EOF" {
       prove kind_of(raw_line) == :gap
       if not @object.attributes.is_empty() { break }
-    } else if line[0] == '%' or line.trim_start().starts_with("#") {
+    } else if is_comment(line) {
       prove kind_of(raw_line) == :comment
       proof a_comment_has_no_items(raw_line)
     } else if line[0] is ' ' | '\t' | '+' {
@@ -124,6 +124,35 @@ pub fn Reader.advance(edit self) -> Bool fails NotRpsl {
   true
 }
 
+fn is_comment(line: [u8]) -> Bool { line.starts_with("%") or line.trim_start().starts_with("#") }
+
+// Tells a registry's dump from what a failed download leaves, such as `404: Not Found`, which also
+// has RPSL's syntax. It stops at the first object of a known class.
+pub fn has_registry_data(dump: [u8]) -> Bool fails NotRpsl {
+  claim if objects_in(dump) is not none { succeeds and result == shows_registry_data(dump) }
+
+  var reader = Reader.new(dump)
+  loop {
+    invariant reader.objects() == objects_in(dump)
+    invariant if objects_in(dump) is some(objects) {
+      reader.count <= objects.size
+        and every at in 0..reader.count { not objects[at].starts_with_class() }
+    }
+
+    if not reader.advance() { break }
+    if reader.object.starts_with_class() { return true }
+  }
+
+  has_comment_or_eof(dump.strip_prefix(byte_order_mark) else dump)
+}
+
+fn has_comment_or_eof(text: [u8]) -> Bool {
+  claim result
+    == any line in text.parts('\n') { kind_of(line) == :comment or line.trim_end() == "EOF" }
+
+  text.split('\n').any(line => is_comment(line.trim_end()) or line.trim_end() == "EOF")
+}
+
 pub fn Object.has_class(self, class: Str) -> Bool {
   claim result == @written().has_class(class)
 
@@ -135,9 +164,13 @@ pub fn Object.has_class(self, class: Str) -> Bool {
 pub fn Object.has_one_class(self) -> Bool {
   claim result == @written().has_one_class()
 
-  @attributes.first() is some(first)
-    and is_class(first.name)
-    and not @attributes[1..].any(attribute => is_class(attribute.name))
+  @starts_with_class() and not @attributes[1..].any(attribute => is_class(attribute.name))
+}
+
+fn Object.starts_with_class(self) -> Bool {
+  claim result == @written().starts_with_class()
+
+  @attributes.first() is some(first) and is_class(first.name)
 }
 
 fn is_class(name: [u8]) -> Bool {

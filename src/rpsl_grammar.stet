@@ -86,14 +86,14 @@ spec fn reading_of(lines: [[u8]]) -> Reading? {
 // The objects in a dump, or none if it isn't RPSL.
 pub spec fn objects_in(dump: [u8]) -> [Paragraph]? {
   if dump.cut('\n').0.trim_end().has('\r') { return none }
-  (try reading_of(lines_of(dump))).objects()
+  text = dump.strip_prefix("\u{feff}") else dump
+  (try reading_of(text.parts('\n'))).objects()
 }
-
-spec fn lines_of(dump: [u8]) -> [[u8]] { (dump.strip_prefix("\u{feff}") else dump).parts('\n') }
 
 // Whether the dump has a comment line, the line EOF, or an object that starts with a class.
 pub spec fn shows_registry_data(dump: [u8]) -> Bool {
-  (any line in lines_of(dump) { kind_of(line) == :comment or line.trim_end() == "EOF" })
+  text = dump.strip_prefix("\u{feff}") else dump
+  (any line in text.parts('\n') { kind_of(line) == :comment or line.trim_end() == "EOF" })
     or any object in objects_in(dump) else [] { object.starts_with_class() }
 }
 
