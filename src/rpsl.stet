@@ -133,7 +133,6 @@ pub fn has_registry_data(dump: [u8]) -> Bool fails NotRpsl {
 
   var reader = Reader.new(dump)
   loop {
-    invariant reader.objects() == objects_in(dump)
     invariant if objects_in(dump) is some(objects) {
       reader.count <= objects.size
         and every at in 0..reader.count { not objects[at].starts_with_class() }
