@@ -22,7 +22,7 @@ None.
   any AS number.
 - A range operator on a name, as in `RS-A^+` or `AS64500^24`, is reported, and adds nothing.
 - The mirror is RPSL text (RFC 2622 and 4012), with no sizes or checksums. So a dump that's cut
-  between lines, or switches to CR line ends partway, goes unnoticed, and rule 6 doesn't cover it.
+  between lines, or switches to CR line ends partway, goes unnoticed, and rules 6 and 8 don't cover it.
 - Apart from rule 10, a skipped object doesn't fail the load.
 - The commands are for Cisco IOS and FRR. They clear each list and then refill it.
 - Names are compared without regard to case, and reported in upper case.
@@ -31,8 +31,8 @@ None.
 - A route object is malformed if its prefix has bits set after its length or is of the other family,
   or if it hasn't exactly one origin.
 - An object is malformed unless its first attribute, and no other, is named for a class of RPSL. So
-  two that run together are both skipped, and so is the tail of one that a blank line tore in two. Its
-  first part counts.
+  two that run together are both skipped, and so is the tail of one that a blank line tore in two.
+  The torn object's first part counts.
 - If one source has two sets of one name, the first counts, and the second is listed as skipped.
 - A set is damaged in a source if a skipped object there has its name among the items of any `as-set`
   or `route-set` attribute, and that source has no well-formed set of that name. Its place is that of

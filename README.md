@@ -103,8 +103,8 @@ From the mirror to the registry:
 - `load` asks only for the sources that you named. It reads every file that's listed for them, apart
   from hidden ones and serial numbers.
 - It succeeds exactly when there's a source, each has a plain folder name and a dump, and every dump
-  can be read, is RPSL, has a sign of registry data, and ends with a line break, or with one and then
-  `EOF`.
+  can be read, is RPSL, has a sign of registry data, and ends with a line break or with `EOF`
+  after one.
 - Every object in every dump is read, with all of its lines. Prefixes, ranges, AS numbers and set
   names mean what they spell, and no valid prefix is refused.
 - An AS has exactly the prefixes of the well-formed route objects that name it as their origin, in
