@@ -4,16 +4,21 @@
 None.
 
 ## Rules that must always hold
-1. A customer's filter lets in every prefix that their set registers, and no other.
+1. A prefix gets into a customer's filter exactly when the sets that went in name a route object for
+   it that the policy doesn't bar. With no policy, that's every prefix that their set registers.
 2. Merging prefixes into length ranges never changes which prefixes get in.
 3. An entry's range lies between its own prefix length and its family's maximum.
 4. Expansion always ends, and a set that reaches itself contributes its members once.
-5. Every cycle and every missing member under a customer's set is reported.
+5. Every cycle among the sets that went in is reported, and so is every missing member that they
+   list, as excluded if the policy names that set.
 6. A mirror that can't be read never turns into a shorter filter.
 7. Only the mirror folders are read, and only the chosen path is written.
 8. A set whose name a more trusted source has, even damaged, never comes from a less trusted one.
-9. Every damaged set that a customer's sets list is reported.
+9. Every damaged set that the sets that went in list is reported, as excluded if the policy names it.
 10. A dump with no sign of registry data never loads.
+11. No filter lets in a prefix that its policy refuses, however its entries are merged.
+12. Every prefix named by the sets that went in is either let in or listed as refused, never both.
+13. A filter is never over its cap, and never cut down to fit.
 
 ## Other rules
 - Listing a prefix doesn't register it. It needs a route object, and is otherwise reported as
@@ -56,3 +61,17 @@ None.
 - Cycles that share a set are reported as one group of sets.
 - A list's name may have only ASCII letters, digits and `-_.:`.
 - Saving fails if the chosen file is a symbolic link, or its folder doesn't exist.
+- A policy's entry is written like one member of a route-set, in either case, with no spaces around
+  it. The first that isn't a set's name, an AS number, a prefix or a range fails the policy, and is
+  named as it was given. Entries may repeat, overlap or match nothing.
+- An excluded set is reported once for each set that went in and lists it, and not also as missing or
+  damaged. A route-set that an as-set lists is reported only as one that can't be expanded. Expanding
+  an excluded top set fails as excluded, even if it's unknown or damaged too.
+- A listed AS number names its own route objects, and a listed prefix or range names those of any
+  origin. A route that joins a set by `member-of` counts as if the set listed its prefix.
+- A member isn't missing just because its routes are refused.
+- Refused prefixes are listed once each: IPv4 first, then by address, then shortest first. The reason
+  is the policy's first prefix or range that matches, or else the lowest origin among the named route
+  objects.
+- A cap may be zero. It counts each prefix that gets in once, before merging. If both families are
+  over, the failure is for IPv4.
