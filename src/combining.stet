@@ -11,32 +11,32 @@ pub fn combine(take sources: List<Source>) -> Registry {
   }
 
   var sets = Map<Text, List<Member>>(), damaged = Map<Text, Place>()
-  var origins = Map<u32, List<Prefix>>(), prefixes = List<Prefix>(), skipped = List<Place>()
+  var origins = Map<u32, List<Prefix>>(), routes = List<Route>(), skipped = List<Place>()
   for at, source in take sources {
     invariant are_sets_of(sets, damaged, (old sources)[..at])
 
     // What the earlier sources gave an AS number outlasts the later ones.
     invariant are_origins_of(origins, (old sources)[..at])
-    invariant every prefix: Prefix {
-      prefixes.has(prefix) == has_prefix((old sources)[..at], prefix)
+    invariant every route: Route {
+      routes.has(route) == is_registered((old sources)[..at], route)
     }
 
     invariant skipped == (old sources)[..at].flat_map(earlier => earlier.skipped)
 
     add_sets(edit sets, edit damaged, source)
     add_origins(edit origins, source)
-    add_prefixes(edit prefixes, source)
+    routes.extend(source.routes)
     skipped.extend(source.skipped)
   }
 
-  Registry { sets, damaged, origins, routes: RouteIndex.of(prefixes), skipped }
+  Registry { sets, damaged, origins, routes: RouteIndex.of(routes), skipped }
 }
 
 // Whether the registry has all that these sources do, and nothing else.
 pub spec fn is_made_of(registry: Registry, sources: [Source]) -> Bool {
   are_sets_of(registry.sets, registry.damaged, sources)
     and are_origins_of(registry.origins, sources)
-    and (every prefix: Prefix { registry.routes.has(prefix) == has_prefix(sources, prefix) })
+    and (every route: Route { registry.routes.has(route) == is_registered(sources, route) })
     and registry.skipped == sources.flat_map(source => source.skipped)
 }
 
@@ -107,17 +107,15 @@ spec fn are_origins_of(origins: Map<u32, List<Prefix>>, sources: [Source]) -> Bo
 
 // Whether a set that lists the route's origin gets its prefix.
 pub spec fn has_route_object(registry: Registry, route: Route) -> Bool {
-  registry.names(:origin(route.origin), route.prefix)
+  registry.names(:origin(route.origin), route)
 }
 
 spec fn has_route(origins: Map<u32, List<Prefix>>, route: Route) -> Bool {
   origins.get(route.origin) is some(prefixes) and prefixes.has(route.prefix)
 }
 
-spec fn has_prefix(sources: [Source], prefix: Prefix) -> Bool {
-  any source in sources {
-    any route in source.routes { route.prefix == prefix }
-  }
+spec fn is_registered(sources: [Source], route: Route) -> Bool {
+  any source in sources { source.routes.has(route) }
 }
 
 fn add_sets(edit sets: Map<Text, List<Member>>, edit damaged: Map<Text, Place>, source: Source) {
@@ -182,13 +180,4 @@ fn add_origins(edit origins: Map<u32, List<Prefix>>, source: Source) {
 
     origins.get_or_insert(route.origin, []).push(route.prefix)
   }
-}
-
-fn add_prefixes(edit prefixes: List<Prefix>, source: Source) {
-  claim every prefix: Prefix {
-    prefixes.has(prefix)
-      == ((old prefixes).has(prefix) or any route in source.routes { route.prefix == prefix })
-  }
-
-  for route in source.routes { prefixes.push(route.prefix) }
 }

@@ -31,8 +31,9 @@ pub fn Registry.expand(self, top_set: Str) -> Expansion fails UnknownSet | Damag
 
   claim if succeeds { @reaches_exactly(top_set.upper_ascii(), result.sets) }
   claim if succeeds {
-    every route: Prefix {
-      result.filter.permits(route) == @registers(result.sets, route)
+    every prefix: Prefix {
+      result.filter.permits(prefix)
+        == any route: Route { route.prefix == prefix and @registers(result.sets, route) }
     }
   }
 
@@ -44,18 +45,19 @@ pub fn Registry.expand(self, top_set: Str) -> Expansion fails UnknownSet | Damag
   if not @has_set(top) { fail UnknownSet { name: top } }
   sets = @sets_under(top)
   problems = @cycles(sets).map(cycle => Problem.cycle(cycle)) + @member_problems(sets)
-  Expansion { filter: Filter.of(@prefixes_in(sets)), sets, problems }
+  prefixes = Set.of(@routes_in(sets).map(route => route.prefix)).keys()
+  Expansion { filter: Filter.of(prefixes), sets, problems }
 }
 
-spec fn Registry.registers(self, sets: [Text], route: Prefix) -> Bool {
+spec fn Registry.registers(self, sets: [Text], route: Route) -> Bool {
   any set in sets {
     any member in @members(set) { @names(member, route) }
   }
 }
 
 // Large sets list the same AS or range many times over, so each is looked up only once.
-fn Registry.prefixes_in(self, sets: [Text]) -> List<Prefix> {
-  claim every route: Prefix { result.has(route) == @registers(sets, route) }
+fn Registry.routes_in(self, sets: [Text]) -> List<Route> {
+  claim every route: Route { result.has(route) == @registers(sets, route) }
 
   var listed = Set<Member>()
   for at, set in sets {
@@ -66,5 +68,5 @@ fn Registry.prefixes_in(self, sets: [Text]) -> List<Prefix> {
     listed.extend(@members(set))
   }
 
-  @prefixes_of(listed.keys())
+  @routes_of(listed.keys())
 }

@@ -51,7 +51,7 @@ fn Registry.is_missing(self, member: Member) -> Bool {
 
   // What's reported as missing never lets a route in.
   claim if result {
-    every route: Prefix { not @names(member, route) }
+    every route: Route { not @names(member, route) }
   }
 
   match member {
@@ -94,5 +94,5 @@ spec fn Registry.reports_members(self, sets: [Text], problems: [Problem]) -> Boo
 spec fn Registry.lacks(self, member: Member) -> Bool {
   member is :set(name) and not @sets.has(name) and not @damaged.has(name)
     or member is :origin(number) and not @origins.has(number)
-    or member is :routes(_) and every route: Prefix { not @names(member, route) }
+    or member is :routes(_) and every route: Route { not @names(member, route) }
 }

@@ -41,37 +41,40 @@ fn Registry.members(self, set: Str) -> [Member] {
   if @sets.get(set) is some(members) { members } else { [] }
 }
 
-// Whether this member itself, and not by way of another set, names a route object for `route`.
-spec fn Registry.names(self, member: Member, route: Prefix) -> Bool {
+// Whether this member itself, and not by way of another set, names the route object.
+spec fn Registry.names(self, member: Member, route: Route) -> Bool {
   match member {
-    :origin(number) => @origins.get(number) is some(prefixes) and prefixes.has(route)
-    :routes(entry) => @routes.has(route) and entry.matches(route)
+    :origin(number) => route.origin == number and has_route(@origins, route)
+    :routes(entry) => @routes.has(route) and entry.matches(route.prefix)
     :set(_) | :unsupported(_) => false
   }
 }
 
-// Ranges are looked up together, since thousands of them can name the same routes.
-fn Registry.prefixes_of(self, members: [Member]) -> List<Prefix> {
-  claim every route: Prefix {
+// Ranges are looked up together, since thousands of them can name the same routes. A route that's
+// named by both its origin and a range is returned twice.
+fn Registry.routes_of(self, members: [Member]) -> List<Route> {
+  claim every route: Route {
     result.has(route) == any member in members { @names(member, route) }
   }
 
-  var prefixes = Set<Prefix>(), ranges = List<Entry>()
+  var routes = List<Route>(), ranges = List<Entry>()
   for at, member in members {
-    invariant every route: Prefix {
-      (prefixes.has(route) or @routes.has(route) and any entry in ranges { entry.matches(route) })
+    invariant every route: Route {
+      (routes.has(route)
+          or @routes.has(route) and any entry in ranges { entry.matches(route.prefix) })
         == any earlier in members[..at] { @names(earlier, route) }
     }
 
     match member {
-      :origin(number) => if @origins.get(number) is some(own) { prefixes.extend(own) }
+      :origin(origin) => if @origins.get(origin) is some(own) {
+        routes.append(own.map(prefix => Route { prefix, origin }))
+      }
       :routes(entry) => ranges.push(entry)
       :set(_) | :unsupported(_) => {}
     }
   }
 
-  prefixes.extend(@routes.matching(ranges))
-  prefixes.keys()
+  routes + @routes.matching(ranges)
 }
 
 // Whether `sets` is exactly the sets that `top` reaches, itself included, each listed once.
