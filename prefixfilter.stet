@@ -10,12 +10,14 @@ import system { FileName, FsError }
 import ./src/entry
 import ./src/filter
 import ./src/member
+import ./src/policy
 import ./src/prefix
 import ./src/registry
 import ./src/rpsl
 import ./src/source { Route, Source }
 
 pub type BadListName = filter.BadListName
+pub type BadPolicyEntry = policy.BadPolicyEntry
 pub type DamagedSet = registry.DamagedSet
 pub type Entry = entry.Entry
 pub type Expansion = registry.Expansion
@@ -25,6 +27,7 @@ pub type Length = prefix.Length
 pub type Listing = registry.Listing
 pub type Member = member.Member
 pub type Place = source.Place
+pub type Policy = policy.Policy
 pub type Prefix = prefix.Prefix
 pub type Problem = registry.Problem
 pub type Registry = registry.Registry

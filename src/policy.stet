@@ -1,0 +1,69 @@
+// The operator's limits on what a customer can register.
+
+import printf
+import ./member { Member, spells_member }
+import ./range_list { RangeList }
+
+pub type Policy {
+  sets: Set<Text> = Set(),
+  origins: Set<u32> = Set(),
+  ranges: RangeList = RangeList.new(),
+}
+
+// `entry` is as the caller gave it.
+pub data BadPolicyEntry { entry: Text }
+
+pub BadPolicyEntry is Shown {
+  fn text(self) -> Text {
+    entry = printf.replace_control_chars(@entry)
+    "the policy's entry \"{entry}\" isn't a set's name, an AS number, a prefix or a range"
+  }
+}
+
+// The policy that limits nothing.
+pub fn Policy.empty() -> Policy {
+  claim result.is_written_as([])
+
+  Policy {}
+}
+
+// Each entry is written like a route-set's member, in either case. A set's name excludes that set,
+// and an AS number, a prefix or a range bars the route objects that it names.
+pub fn Policy.new(entries: [Str]) -> Policy fails BadPolicyEntry {
+  claim fails == any entry in entries { is_bad(entry) }
+  claim every at, entry in entries {
+    if is_bad(entry) and every i in 0..at { not is_bad(entries[i]) } {
+      fails BadPolicyEntry { entry }
+    }
+  }
+
+  claim if succeeds { result.is_written_as(entries.map(read_entry)) }
+
+  var policy = Policy.empty()
+  for entry in entries {
+    match read_entry(entry) {
+      :set(name) => policy.sets.add(name)
+      :origin(number) => policy.origins.add(number)
+      :routes(range) => policy.ranges.push(range)
+      :unsupported(_) => fail BadPolicyEntry { entry }
+    }
+  }
+
+  policy
+}
+
+fn read_entry(entry: Str) -> Member {
+  claim spells_member(entry.upper_ascii(), :route_set, result)
+
+  Member.parse(entry.upper_ascii(), :route_set)
+}
+
+spec fn is_bad(entry: Str) -> Bool { read_entry(entry) is :unsupported(_) }
+
+// Whether the policy has just these entries, with the ranges in this order.
+spec fn Policy.is_written_as(self, entries: [Member]) -> Bool {
+  (every name: Text { @sets.has(name) == entries.has(:set(name)) })
+    and (every number: u32 { @origins.has(number) == entries.has(:origin(number)) })
+    and @ranges.entries
+      == entries.filter_map(entry => if entry is :routes(range) { range } else { none })
+}
