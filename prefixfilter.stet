@@ -30,5 +30,7 @@ pub type Place = source.Place
 pub type Policy = policy.Policy
 pub type Prefix = prefix.Prefix
 pub type Problem = registry.Problem
+pub type Reason = policy.Reason
+pub type Refusal = policy.Refusal
 pub type Registry = registry.Registry
 pub type UnknownSet = registry.UnknownSet

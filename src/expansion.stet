@@ -3,8 +3,14 @@
 part of registry
 
 // `sets` is the top set and those below it, nearest first. The filter is built whatever the
-// `problems`, so show them to someone who can get the sets mended.
-pub data Expansion { filter: Filter, sets: List<Text>, problems: List<Problem> }
+// `problems`, so show them to someone who can get the sets mended. `refused` is the prefixes that
+// the policy kept out: IPv4 first, then by address, then shortest first.
+pub data Expansion {
+  filter: Filter,
+  sets: List<Text>,
+  problems: List<Problem>,
+  refused: List<Refusal> = [],
+}
 
 pub data UnknownSet { name: Text }
 
@@ -21,7 +27,8 @@ pub DamagedSet is Shown {
 
 // Builds the filter for an as-set or a route-set. An unknown or damaged set fails, since an empty
 // filter would drop all of the customer's routes.
-pub fn Registry.expand(self, top_set: Str) -> Expansion fails UnknownSet | DamagedSet uses nothing {
+pub fn Registry.expand(self, top_set: Str, policy: Policy = Policy.empty()) -> Expansion
+    fails UnknownSet | DamagedSet uses nothing {
   claim fails == not @has_set(top_set.upper_ascii())
   claim if @damaged.get(top_set.upper_ascii()) is some(place) {
     fails DamagedSet { name: top_set.upper_ascii(), place }
@@ -32,8 +39,23 @@ pub fn Registry.expand(self, top_set: Str) -> Expansion fails UnknownSet | Damag
   claim if succeeds { @reaches_exactly(top_set.upper_ascii(), result.sets) }
   claim if succeeds {
     every prefix: Prefix {
-      result.filter.permits(prefix)
-        == any route: Route { route.prefix == prefix and @registers(result.sets, route) }
+      result.filter.permits(prefix) == @admits(result.sets, policy, prefix)
+    }
+  }
+
+  // Each prefix that the sets name is either let in or listed as refused, and never both.
+  claim if succeeds {
+    every prefix: Prefix {
+      (any refusal in result.refused { refusal.prefix == prefix })
+        == (not result.filter.permits(prefix)
+          and any route: Route { route.prefix == prefix and @registers(result.sets, route) })
+    }
+  }
+
+  claim if succeeds {
+    are_in_order(result.refused) and any named: List<Route> {
+      (every route: Route { named.has(route) == @registers(result.sets, route) })
+        and every refusal in result.refused { policy.explains(refusal, named) }
     }
   }
 
@@ -45,8 +67,15 @@ pub fn Registry.expand(self, top_set: Str) -> Expansion fails UnknownSet | Damag
   if not @has_set(top) { fail UnknownSet { name: top } }
   sets = @sets_under(top)
   problems = @cycles(sets).map(cycle => Problem.cycle(cycle)) + @member_problems(sets)
-  prefixes = Set.of(@routes_in(sets).map(route => route.prefix)).keys()
-  Expansion { filter: Filter.of(prefixes), sets, problems }
+  (prefixes, refused) = policy.judge(@routes_in(sets))
+  Expansion { filter: Filter.of(prefixes), sets, problems, refused }
+}
+
+// Whether the sets name a route object for this prefix that the policy doesn't bar.
+spec fn Registry.admits(self, sets: [Text], policy: Policy, prefix: Prefix) -> Bool {
+  any route: Route {
+    route.prefix == prefix and @registers(sets, route) and not policy.bars(route)
+  }
 }
 
 spec fn Registry.registers(self, sets: [Text], route: Route) -> Bool {

@@ -1,8 +1,13 @@
 // The operator's limits on what a customer can register.
 
+part refusals
+
 import printf
+import ./entry { Entry }
 import ./member { Member, spells_member }
-import ./range_list { RangeList }
+import ./prefix { Prefix }
+import ./range_list { RangeList, is_first_match }
+import ./source { Route }
 
 pub type Policy {
   sets: Set<Text> = Set(),

@@ -1,8 +1,97 @@
 // Expands a customer's sets under the operator's policy.
 
-import prefixfilter { BadPolicyEntry, Policy }
+import prefixfilter { BadPolicyEntry, Expansion, Mirror, Policy, Prefix, Registry }
+
+with prefixfilter
+
+const as1_prefixes = "0.0.0.0/0 10.1.0.0/16 192.0.2.0/24 192.0.2.0/25 192.0.2.128/25 2001:db8::/32"
+const other_prefixes = "198.51.100.0/24 198.51.101.0/24 198.51.102.0/24"
+
+fn load() -> Registry {
+  Mirror.add_set("RIPE", "AS-CUST", ["AS1", "AS-DOWN"])
+  Mirror.add_set("RIPE", "AS-DOWN", ["AS2", "AS-UP"])
+  Mirror.add_set("RIPE", "AS-UP", ["AS1", "AS3", "AS-CUST", "AS-GONE"])
+  Mirror.add_set("RIPE", "RS-WIDE", ["198.51.100.0/22^+"])
+  for block in as1_prefixes.words() { Mirror.add_route("RIPE", block, "AS1") }
+  Mirror.add_route("RIPE", "198.51.100.0/24", "AS2")
+  Mirror.add_route("RIPE", "198.51.101.0/24", "AS2")
+  Mirror.put(
+    "RIPE",
+    "joined.db",
+    """
+      route-set: RS-JOIN
+      mbrs-by-ref: ANY
+
+      route: 198.51.101.0/24
+      origin: AS3
+      member-of: RS-JOIN
+
+      route: 198.51.102.0/24
+      origin: AS3
+      member-of: RS-JOIN
+      """,
+  )
+  prefixfilter.load(["RIPE"])
+}
+
+fn cidr(text: Str) -> Prefix { Prefix.parse(text) else panic("not a prefix") }
+
+fn lets_in_just(expansion: Expansion, prefixes: Str) -> Bool {
+  expansion.filter == prefixfilter.Filter.of(prefixes.words().map(cidr))
+}
+
+fn refused(expansion: Expansion) -> List<Text> {
+  expansion.refused.map(refusal => match refusal.reason {
+    :range(entry) => "{refusal.prefix} for {entry}"
+    :origin(number) => "{refusal.prefix} for AS{number}"
+  })
+}
+
+fn problems(expansion: Expansion) -> List<Text> { expansion.problems.map(problem => "{problem}") }
 
 test "a policy fails, naming its first bad entry" {
   entry = each("10.0.0.1/8", "10.0.0.0/8^7", "AS3^+", "AS4294967296", "UPSTREAM", "")
   expect Policy.new(["AS3", entry, "junk"]) fails BadPolicyEntry { entry }
+}
+
+test "no policy, an empty one and one that matches nothing all let everything in" {
+  registry = load()
+  expansion = registry.expand("AS-CUST")
+  expect lets_in_just(expansion, "{as1_prefixes} {other_prefixes}") and expansion.refused.is_empty()
+  expect problems(expansion) == [
+    "AS-CUST, AS-DOWN, AS-UP refer to each other in a cycle",
+    "AS-UP lists AS-GONE, which isn't registered",
+  ]
+
+  expect registry.expand("AS-CUST", Policy.new([])) == expansion
+  expect registry.expand("AS-CUST", Policy.new(["AS-NOWHERE", "AS99", "10.0.0.0/8"])) == expansion
+}
+
+test "a range gets a prefix in if any of its origins isn't barred" {
+  expansion = load().expand("RS-WIDE", Policy.new(["AS3"]))
+  expect lets_in_just(expansion, "198.51.100.0/24 198.51.101.0/24")
+  expect refused(expansion) == ["198.51.102.0/24 for AS3"]
+}
+
+test "the reason is a range before an origin, and the lowest origin, and isn't a problem" {
+  expansion = load().expand("RS-WIDE", Policy.new(["AS3", "AS2", "198.51.102.0/24"]))
+  expect lets_in_just(expansion, "") and expansion.problems.is_empty()
+  expect expansion.refused.map(refusal => "{refusal}") == [
+    "198.51.100.0/24 is refused, since the policy bars AS2",
+    "198.51.101.0/24 is refused, since the policy bars AS2",
+    "198.51.102.0/24 is refused, since the policy bars 198.51.102.0/24",
+  ]
+}
+
+test "a route that joins by member-of counts as its prefix, whatever its origin" {
+  expansion = load().expand("RS-JOIN", Policy.new(["AS3", "AS-CUST"]))
+  expect lets_in_just(expansion, "198.51.101.0/24")
+  expect refused(expansion) == ["198.51.102.0/24 for AS3"]
+}
+
+test "merging doesn't bring back a refused prefix" {
+  for third in 0..4 { Mirror.add_route("RIPE", "10.0.{third}.0/24", "AS1") }
+  Mirror.add_set("RIPE", "AS-A", ["AS1"])
+  expansion = prefixfilter.load(["RIPE"]).expand("AS-A", Policy.new(["10.0.2.0/24"]))
+  expect expansion.filter.ipv4.map(entry => "{entry}") == ["10.0.0.0/23^24-24", "10.0.3.0/24"]
 }
