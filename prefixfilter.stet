@@ -20,6 +20,7 @@ pub type BadListName = filter.BadListName
 pub type BadPolicyEntry = policy.BadPolicyEntry
 pub type DamagedSet = registry.DamagedSet
 pub type Entry = entry.Entry
+pub type ExcludedSet = registry.ExcludedSet
 pub type Expansion = registry.Expansion
 pub type Family = prefix.Family
 pub type Filter = filter.Filter

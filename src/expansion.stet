@@ -25,18 +25,26 @@ pub DamagedSet is Shown {
   fn text(self) -> Text { "{@name} is damaged at {@place}" }
 }
 
-// Builds the filter for an as-set or a route-set. An unknown or damaged set fails, since an empty
-// filter would drop all of the customer's routes.
+pub data ExcludedSet { name: Text }
+
+pub ExcludedSet is Shown {
+  fn text(self) -> Text { "the policy excludes {@name}" }
+}
+
+// Builds the filter for an as-set or a route-set. An unknown, damaged or excluded set fails, since
+// an empty filter would drop all of the customer's routes.
 pub fn Registry.expand(self, top_set: Str, policy: Policy = Policy.empty()) -> Expansion
-    fails UnknownSet | DamagedSet uses nothing {
-  claim fails == not @has_set(top_set.upper_ascii())
-  claim if @damaged.get(top_set.upper_ascii()) is some(place) {
+    fails UnknownSet | DamagedSet | ExcludedSet uses nothing {
+  claim fails == (policy.excludes(top_set.upper_ascii()) or not @has_set(top_set.upper_ascii()))
+  claim if policy.excludes(top_set.upper_ascii()) {
+    fails ExcludedSet { name: top_set.upper_ascii() }
+  } else if @damaged.get(top_set.upper_ascii()) is some(place) {
     fails DamagedSet { name: top_set.upper_ascii(), place }
   } else if fails {
     fails UnknownSet { name: top_set.upper_ascii() }
   }
 
-  claim if succeeds { @reaches_exactly(top_set.upper_ascii(), result.sets) }
+  claim if succeeds { @reaches_exactly(top_set.upper_ascii(), policy, result.sets) }
   claim if succeeds {
     every prefix: Prefix {
       result.filter.permits(prefix) == @admits(result.sets, policy, prefix)
@@ -59,14 +67,15 @@ pub fn Registry.expand(self, top_set: Str, policy: Policy = Policy.empty()) -> E
     }
   }
 
-  claim if succeeds { @reports_members(result.sets, result.problems) }
+  claim if succeeds { @reports_members(result.sets, policy, result.problems) }
   claim terminates
 
   top = top_set.upper_ascii()
+  if policy.excludes(top) { fail ExcludedSet { name: top } }
   if @damaged.get(top) is some(place) { fail DamagedSet { name: top, place } }
   if not @has_set(top) { fail UnknownSet { name: top } }
-  sets = @sets_under(top)
-  problems = @cycles(sets).map(cycle => Problem.cycle(cycle)) + @member_problems(sets)
+  sets = @sets_under(top, policy)
+  problems = @cycles(sets).map(cycle => Problem.cycle(cycle)) + @member_problems(sets, policy)
   (prefixes, refused) = policy.judge(@routes_in(sets))
   Expansion { filter: Filter.of(prefixes), sets, problems, refused }
 }

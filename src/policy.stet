@@ -57,6 +57,12 @@ pub fn Policy.new(entries: [Str]) -> Policy fails BadPolicyEntry {
   policy
 }
 
+internal fn Policy.excludes(self, set: Str) -> Bool {
+  claim result == @sets.has(set)
+
+  @sets.has(set)
+}
+
 fn read_entry(entry: Str) -> Member {
   claim spells_member(entry.upper_ascii(), :route_set, result)
 

@@ -10,6 +10,7 @@ pub type Problem =
   | missing(Listing)  // No source has the set, the AS number, or a route object in the range.
   | unsupported(Listing)  // The member is malformed, or isn't of a kind that the set may list.
   | damaged(Listing, Place)  // The member's first source has it only in a skipped object.
+  | excluded(Listing)  // The policy names the member, which is a set.
 
 pub Problem is Shown {
   fn text(self) -> Text {
@@ -19,6 +20,7 @@ pub Problem is Shown {
       :missing(listing) => "{listing.set} lists {listing.member}, which isn't registered"
       :damaged(listing, place) =>
         "{listing.set} lists {listing.member}, which is damaged at {place}"
+      :excluded(listing) => "{listing.set} lists {listing.member}, which the policy excludes"
       :unsupported(listing) => {
         // Anyone can register a set, so this text could be anything.
         member = printf.replace_control_chars("{listing.member}")
@@ -62,14 +64,17 @@ fn Registry.is_missing(self, member: Member) -> Bool {
   }
 }
 
-fn Registry.member_problems(self, sets: [Text]) -> List<Problem> {
-  claim @reports_members(sets, result)
+fn Registry.member_problems(self, sets: [Text], policy: Policy) -> List<Problem> {
+  claim @reports_members(sets, policy, result)
 
-  sets.flat_map(set => @members(set).filter_map(member => @problem_with(Listing { set, member })))
+  sets.flat_map(
+    set => @members(set).filter_map(member => @problem_with(Listing { set, member }, policy))
+  )
 }
 
-fn Registry.problem_with(self, listing: Listing) -> Problem? {
+fn Registry.problem_with(self, listing: Listing, policy: Policy) -> Problem? {
   if listing.member is :unsupported(_) { return :unsupported(listing) }
+  if listing.member is :set(name) and policy.excludes(name) { return :excluded(listing) }
   if listing.member is :set(name) and @damaged.get(name) is some(place) {
     return :damaged(listing, place)
   }
@@ -77,16 +82,22 @@ fn Registry.problem_with(self, listing: Listing) -> Problem? {
   if @is_missing(listing.member) { :missing(listing) } else { none }
 }
 
-// Whether `problems` has each member of `sets` that's missing, unsupported or damaged, and no
-// others.
-spec fn Registry.reports_members(self, sets: [Text], problems: [Problem]) -> Bool {
+// Whether `problems` has each member of `sets` that's missing, unsupported, damaged or
+// excluded, and no others. An excluded one isn't also missing or damaged.
+spec fn Registry.reports_members(self, sets: [Text], policy: Policy, problems: [Problem]) -> Bool {
   every listing: Listing {
     is_listed = sets.has(listing.set) and @members(listing.set).has(listing.member)
-    problems.has(:missing(listing)) == (is_listed and @lacks(listing.member))
+    is_excluded = listing.member is :set(name) and policy.excludes(name)
+    problems.has(:excluded(listing)) == (is_listed and is_excluded)
+      and problems.has(:missing(listing))
+        == (is_listed and not is_excluded and @lacks(listing.member))
       and problems.has(:unsupported(listing)) == (is_listed and listing.member is :unsupported(_))
       and every place: Place {
         problems.has(:damaged(listing, place))
-          == (is_listed and listing.member is :set(name) and @damaged.get(name) == place)
+          == (is_listed
+            and not is_excluded
+            and listing.member is :set(name)
+            and @damaged.get(name) == place)
       }
   }
 }

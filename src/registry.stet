@@ -78,9 +78,12 @@ fn Registry.routes_of(self, members: [Member]) -> List<Route> {
   routes + @routes.matching(ranges)
 }
 
-// Whether `sets` is exactly the sets that `top` reaches, itself included, each listed once.
-spec fn Registry.reaches_exactly(self, top: Str, sets: [Text]) -> Bool {
-  @descends_from(top, sets) and every set in sets { @has_member_sets_in(set, sets) }
+// Whether `sets` is exactly the sets that `top` reaches without entering an excluded one, itself
+// included, each listed once.
+spec fn Registry.reaches_exactly(self, top: Str, policy: Policy, sets: [Text]) -> Bool {
+  @descends_from(top, sets) and every set in sets {
+    not policy.excludes(set) and @has_member_sets_in(set, policy, sets)
+  }
 }
 
 // Whether `sets` starts with `top`, and each later one is new and is listed by an earlier one.
@@ -100,16 +103,16 @@ spec fn Registry.lists(self, parent: Str, child: Str) -> Bool {
   any member in @members(parent) { member is :set(name) and name == child }
 }
 
-spec fn Registry.has_member_sets_in(self, parent: Str, sets: [Text]) -> Bool {
+spec fn Registry.has_member_sets_in(self, parent: Str, policy: Policy, sets: [Text]) -> Bool {
   every member in @members(parent) {
-    if member is :set(name) and @has_set(name) { sets.has(name) }
+    if member is :set(name) and @has_set(name) and not policy.excludes(name) { sets.has(name) }
   }
 }
 
 // Returns `top` and the sets below it, nearest first. It doesn't recurse, so any depth is fine.
-fn Registry.sets_under(self, top: Str) -> List<Text> {
-  require @has_set(top)
-  claim @reaches_exactly(top, result)
+fn Registry.sets_under(self, top: Str, policy: Policy) -> List<Text> {
+  require @has_set(top), not policy.excludes(top)
+  claim @reaches_exactly(top, policy, result)
   claim terminates
 
   var found: List<Text> = [top], seen = Set<Text>(), done = 0
@@ -118,7 +121,8 @@ fn Registry.sets_under(self, top: Str) -> List<Text> {
     decreases @sets.size - done
     invariant 0 <= done <= found.size and @descends_from(top, found)
     invariant every name: Text { seen.has(name) == found.has(name) }
-    invariant every i in 0..done { @has_member_sets_in(found[i], found) }
+    invariant every set in found { not policy.excludes(set) }
+    invariant every i in 0..done { @has_member_sets_in(found[i], policy, found) }
 
     // No set is found twice, so the loop runs at most once for each in the registry.
     proof pigeonhole(found, name => name, @sets.keys())
@@ -127,11 +131,12 @@ fn Registry.sets_under(self, top: Str) -> List<Text> {
     for at, member in members {
       invariant earlier.is_prefix_of(found) and @descends_from(top, found)
       invariant every name: Text { seen.has(name) == found.has(name) }
+      invariant every set in found { not policy.excludes(set) }
       invariant every passed in members[..at] {
-        if passed is :set(name) and @has_set(name) { found.has(name) }
+        if passed is :set(name) and @has_set(name) and not policy.excludes(name) { found.has(name) }
       }
 
-      if member is :set(name) and @has_set(name) and seen.add(name) {
+      if member is :set(name) and @has_set(name) and not policy.excludes(name) and seen.add(name) {
         prove @lists(found[done], name)
         found.push(name)
       }

@@ -42,7 +42,8 @@ test "each set below the top is found once, whatever leads back to it" {
     "as-set: AS-BOTTOM; members: AS-TOP",
   ])
 
-  expect registry.sets_under("AS-TOP") == ["AS-TOP", "AS-LEFT", "AS-RIGHT", "AS-BOTTOM"]
+  expect registry.sets_under("AS-TOP", Policy.empty())
+    == ["AS-TOP", "AS-LEFT", "AS-RIGHT", "AS-BOTTOM"]
 }
 
 test "an object can't join a set in another source" {

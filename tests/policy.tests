@@ -1,6 +1,8 @@
 // Expands a customer's sets under the operator's policy.
 
-import prefixfilter { BadPolicyEntry, Expansion, Mirror, Policy, Prefix, Registry }
+import prefixfilter {
+  BadPolicyEntry, ExcludedSet, Expansion, Mirror, Output, Policy, Prefix, Registry,
+}
 
 with prefixfilter
 
@@ -94,4 +96,71 @@ test "merging doesn't bring back a refused prefix" {
   Mirror.add_set("RIPE", "AS-A", ["AS1"])
   expansion = prefixfilter.load(["RIPE"]).expand("AS-A", Policy.new(["10.0.2.0/24"]))
   expect expansion.filter.ipv4.map(entry => "{entry}") == ["10.0.0.0/23^24-24", "10.0.3.0/24"]
+}
+
+test "an excluded set isn't followed, but what's reached another way counts" {
+  registry = load()
+  policy = Policy.new(["as-up"])
+  expansion = registry.expand("AS-CUST", policy)
+  expect lets_in_just(expansion, "{as1_prefixes} 198.51.100.0/24 198.51.101.0/24")
+  expect expansion.refused.is_empty() and expansion.sets == ["AS-CUST", "AS-DOWN"]
+  expect problems(expansion) == ["AS-DOWN lists AS-UP, which the policy excludes"]
+  expect registry.expand(each("AS-UP", "as-up"), policy) fails ExcludedSet { name: "AS-UP" }
+}
+
+expect "{ExcludedSet { name: "AS-UP" }}" == "the policy excludes AS-UP"
+
+test "an excluded set isn't also missing or damaged" {
+  if each(false, true) { Mirror.put("RIPE", "damaged.db", "as-set: AS-GONE junk") }
+  registry = load()
+  policy = Policy.new(["AS-GONE"])
+  expansion = registry.expand("AS-CUST", policy)
+  expect lets_in_just(expansion, "{as1_prefixes} {other_prefixes}") and expansion.refused.is_empty()
+  expect problems(expansion) == [
+    "AS-CUST, AS-DOWN, AS-UP refer to each other in a cycle",
+    "AS-UP lists AS-GONE, which the policy excludes",
+  ]
+
+  expect registry.expand("AS-GONE", policy) fails ExcludedSet { name: "AS-GONE" }
+}
+
+test "each set reports an excluded member once, unless it may not list it" {
+  Mirror.add_set("RIPE", "RS-TOP", ["RS-WIDE", "AS-A", "rs-wide", "RS-B"])
+  Mirror.add_set("RIPE", "AS-A", ["RS-WIDE"])
+  Mirror.add_set("RIPE", "RS-B", ["RS-WIDE"])
+  expect problems(load().expand("RS-TOP", Policy.new(["RS-WIDE"]))) == [
+    "RS-TOP lists RS-WIDE, which the policy excludes",
+    "AS-A lists RS-WIDE, which can't be expanded",
+    "RS-B lists RS-WIDE, which the policy excludes",
+  ]
+}
+
+test "an AS number names only its own route objects" {
+  expansion = load().expand("AS-UP", Policy.new(["AS3", "AS-CUST"]))
+  expect lets_in_just(expansion, as1_prefixes)
+  expect refused(expansion) == ["198.51.101.0/24 for AS3", "198.51.102.0/24 for AS3"]
+}
+
+fn strict() -> List<Str> {
+  ["AS-UP", "0.0.0.0/0", "10.0.0.0/8^+", "192.0.2.128/25^+", "0.0.0.0/0^25-32"]
+}
+
+test "refused prefixes are in order, each with the first range that matches, and aren't saved" {
+  expansion = load().expand("AS-CUST", Policy.new(strict()))
+  expect refused(expansion) == [
+    "0.0.0.0/0 for 0.0.0.0/0",
+    "10.1.0.0/16 for 10.0.0.0/8^8-32",
+    "192.0.2.0/25 for 0.0.0.0/0^25-32",
+    "192.0.2.128/25 for 192.0.2.128/25^25-32",
+  ]
+
+  prefixfilter.write(expansion.filter, "L")
+  expect Output.text == """
+    no ip prefix-list L
+    ip prefix-list L permit 192.0.2.0/24
+    ip prefix-list L permit 198.51.100.0/23 ge 24 le 24
+    no ipv6 prefix-list L
+    ipv6 prefix-list L permit 2001:db8::/32
+
+    """
 }

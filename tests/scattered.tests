@@ -195,6 +195,7 @@ fn summary(problem: prefixfilter.Problem) -> Text {
     :missing(it) => "{it.set} lists {it.member}".upper_ascii() + " missing"
     :unsupported(it) => "{it.set} lists {it.member}".upper_ascii() + " unsupported"
     :damaged(it, place) => "{it.set} lists {it.member} damaged at {place}"
+    :excluded(it) => "{it.set} lists {it.member} excluded"
   }
 }
 
