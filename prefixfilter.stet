@@ -27,6 +27,7 @@ pub type Filter = filter.Filter
 pub type Length = prefix.Length
 pub type Listing = registry.Listing
 pub type Member = member.Member
+pub type OverCap = policy.OverCap
 pub type Place = source.Place
 pub type Policy = policy.Policy
 pub type Prefix = prefix.Prefix

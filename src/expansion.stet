@@ -32,16 +32,26 @@ pub ExcludedSet is Shown {
 }
 
 // Builds the filter for an as-set or a route-set. An unknown, damaged or excluded set fails, since
-// an empty filter would drop all of the customer's routes.
+// an empty filter would drop all of the customer's routes. So does one that's over a cap, since
+// cutting it down would drop some.
 pub fn Registry.expand(self, top_set: Str, policy: Policy = Policy.empty()) -> Expansion
-    fails UnknownSet | DamagedSet | ExcludedSet uses nothing {
-  claim fails == (policy.excludes(top_set.upper_ascii()) or not @has_set(top_set.upper_ascii()))
+    fails UnknownSet | DamagedSet | ExcludedSet | OverCap uses nothing {
   claim if policy.excludes(top_set.upper_ascii()) {
     fails ExcludedSet { name: top_set.upper_ascii() }
   } else if @damaged.get(top_set.upper_ascii()) is some(place) {
     fails DamagedSet { name: top_set.upper_ascii(), place }
-  } else if fails {
+  } else if not @has_set(top_set.upper_ascii()) {
     fails UnknownSet { name: top_set.upper_ascii() }
+  } else {
+    any sets: List<Text>, admitted: List<Prefix> {
+      @reaches_exactly(top_set.upper_ascii(), policy, sets)
+        and @admits_exactly(sets, policy, admitted)
+        and if policy.is_over_cap(admitted, :ipv4) or policy.is_over_cap(admitted, :ipv6) {
+          fails OverCap(over) and policy.is_exceeded_as(admitted, over)
+        } else {
+          succeeds
+        }
+    }
   }
 
   claim if succeeds { @reaches_exactly(top_set.upper_ascii(), policy, result.sets) }
@@ -75,9 +85,10 @@ pub fn Registry.expand(self, top_set: Str, policy: Policy = Policy.empty()) -> E
   if @damaged.get(top) is some(place) { fail DamagedSet { name: top, place } }
   if not @has_set(top) { fail UnknownSet { name: top } }
   sets = @sets_under(top, policy)
+  (admitted, refused) = policy.judge(@routes_in(sets))
+  policy.check_caps(admitted)
   problems = @cycles(sets).map(cycle => Problem.cycle(cycle)) + @member_problems(sets, policy)
-  (prefixes, refused) = policy.judge(@routes_in(sets))
-  Expansion { filter: Filter.of(prefixes), sets, problems, refused }
+  Expansion { filter: Filter.of(admitted), sets, problems, refused }
 }
 
 // Whether the sets name a route object for this prefix that the policy doesn't bar.
@@ -85,6 +96,12 @@ spec fn Registry.admits(self, sets: [Text], policy: Policy, prefix: Prefix) -> B
   any route: Route {
     route.prefix == prefix and @registers(sets, route) and not policy.bars(route)
   }
+}
+
+// Whether `prefixes` is those that get in, each listed once.
+spec fn Registry.admits_exactly(self, sets: [Text], policy: Policy, prefixes: [Prefix]) -> Bool {
+  prefixes.all_distinct(prefix => prefix)
+    and every prefix: Prefix { prefixes.has(prefix) == @admits(sets, policy, prefix) }
 }
 
 spec fn Registry.registers(self, sets: [Text], route: Route) -> Bool {

@@ -1,11 +1,11 @@
 // The operator's limits on what a customer can register.
 
-part refusals
+part caps, refusals
 
 import printf
 import ./entry { Entry }
 import ./member { Member, spells_member }
-import ./prefix { Prefix }
+import ./prefix { Family, Prefix }
 import ./range_list { RangeList, is_first_match }
 import ./source { Route }
 
@@ -13,6 +13,8 @@ pub type Policy {
   sets: Set<Text> = Set(),
   origins: Set<u32> = Set(),
   ranges: RangeList = RangeList.new(),
+  ipv4_cap: Size? = none,
+  ipv6_cap: Size? = none,
 }
 
 // `entry` is as the caller gave it.
@@ -27,14 +29,16 @@ pub BadPolicyEntry is Shown {
 
 // The policy that limits nothing.
 pub fn Policy.empty() -> Policy {
-  claim result.is_written_as([])
+  claim result.is_written_as([]) and result.cap(:ipv4) is none and result.cap(:ipv6) is none
 
   Policy {}
 }
 
 // Each entry is written like a route-set's member, in either case. A set's name excludes that set,
-// and an AS number, a prefix or a range bars the route objects that it names.
-pub fn Policy.new(entries: [Str]) -> Policy fails BadPolicyEntry {
+// and an AS number, a prefix or a range bars the route objects that it names. A cap is the most
+// prefixes of its family that may get in.
+pub fn Policy.new(entries: [Str], ipv4_cap: Size? = none, ipv6_cap: Size? = none) -> Policy
+    fails BadPolicyEntry {
   claim fails == any entry in entries { is_bad(entry) }
   claim every at, entry in entries {
     if is_bad(entry) and every i in 0..at { not is_bad(entries[i]) } {
@@ -43,8 +47,11 @@ pub fn Policy.new(entries: [Str]) -> Policy fails BadPolicyEntry {
   }
 
   claim if succeeds { result.is_written_as(entries.map(read_entry)) }
+  claim if succeeds {
+    result.cap(:ipv4) == ipv4_cap and result.cap(:ipv6) == ipv6_cap
+  }
 
-  var policy = Policy.empty()
+  var policy = Policy { ipv4_cap, ipv6_cap }
   for entry in entries {
     match read_entry(entry) {
       :set(name) => policy.sets.add(name)

@@ -7,8 +7,8 @@ import printf
 import ./entry { Entry }
 import ./filter { Filter }
 import ./member { Member }
-import ./policy { Policy, Refusal, are_in_order }
-import ./prefix { Prefix }
+import ./policy { OverCap, Policy, Refusal, are_in_order }
+import ./prefix { Family, Prefix }
 import ./route_index { RouteIndex }
 import ./source { Place, Route, Source, holds_its_dumps, no_set_is_overlooked }
 

@@ -1,7 +1,7 @@
 // Expands a customer's sets under the operator's policy.
 
 import prefixfilter {
-  BadPolicyEntry, ExcludedSet, Expansion, Mirror, Output, Policy, Prefix, Registry,
+  BadPolicyEntry, ExcludedSet, Expansion, Mirror, Output, OverCap, Policy, Prefix, Registry,
 }
 
 with prefixfilter
@@ -163,4 +163,40 @@ test "refused prefixes are in order, each with the first range that matches, and
     ipv6 prefix-list L permit 2001:db8::/32
 
     """
+}
+
+test "a filter that's at its caps is unchanged" {
+  registry = load()
+  expect registry.expand("AS-CUST", Policy.new(strict(), ipv4_cap: 3, ipv6_cap: 1))
+    == registry.expand("AS-CUST", Policy.new(strict()))
+}
+
+test "over a cap it fails, for IPv4 first, with the count before merging" {
+  registry = load()
+  expect registry.expand(
+    "AS-CUST",
+    Policy.new(strict(), ipv4_cap: 2, ipv6_cap: each(1, 0)),
+  ) fails OverCap { family: :ipv4, count: 3, cap: 2 }
+  expect registry.expand("AS-CUST", Policy.new(strict(), ipv6_cap: 0)) fails OverCap {
+    family: :ipv6,
+    count: 1,
+    cap: 0,
+  }
+}
+
+test "a prefix with two route objects counts once, and a cap of zero is met by none" {
+  registry = load()
+  expect lets_in_just(registry.expand("RS-WIDE", Policy.new([], 3, 0)), other_prefixes)
+  expect registry.expand("RS-WIDE", Policy.new([], 0)) fails OverCap {
+    family: :ipv4,
+    count: 3,
+    cap: 0,
+  }
+}
+
+test "going over a cap can be shown to a person" {
+  expect "{OverCap { family: :ipv4, count: 3, cap: 2 }}"
+    == "3 IPv4 prefixes would get in, over the cap of 2"
+  expect "{OverCap { family: :ipv6, count: 1, cap: 0 }}"
+    == "1 IPv6 prefix would get in, over the cap of 0"
 }
