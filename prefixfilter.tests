@@ -71,3 +71,103 @@ test "a mirror's text gives the filter that the model does" (facts: List<Fact>) 
     }
   }
 }
+
+type Levels = Int where 0 <= it < 3
+
+// One entry of a policy. A range is a block, and how many levels below it the range starts.
+type Limit = set(SetNumber) | origin(AsNumber) | block(Block) | range(Block, Levels)
+
+const block_lengths: List<Int> = [0, 22, 23, 23, 24, 24, 24, 24]
+const blocks_by_address: List<Block> = [1, 2, 4, 5, 3, 6, 7]
+
+// This is also how the package shows it.
+fn Limit.written(self) -> Text {
+  match self {
+    :set(set) => "RS-{set}"
+    :origin(origin) => "AS{origin}"
+    :block(block) => block_texts[block]
+    :range(block, levels) => "{block_texts[block]}^{block_lengths[block] + levels}-32"
+  }
+}
+
+fn Limit.matches(self, block: Block) -> Bool {
+  self == :block(block)
+    or self is :range(outer, levels) and [block, block / 2, block / 4][levels..].has(outer)
+}
+
+fn model_sets(facts: [Fact], limits: [Limit]) -> Set<Int> {
+  var sets = Set<Int>()
+  sets.add(0)
+  for _ in 0..3 {
+    for fact in facts {
+      if fact is :lists_set(owner, other) and sets.has(owner) and not limits.has(:set(other)) {
+        sets.add(other)
+      }
+    }
+  }
+
+  sets
+}
+
+// Returns the origins of the block's route objects that those sets name, lowest first.
+fn named_origins(facts: [Fact], sets: Set<Int>, block: Block) -> List<AsNumber> {
+  origins: List<AsNumber> = [0, 1, 2]
+  origins.filter(
+    origin => facts.has(:route(block, origin)) and facts.any(fact => match fact {
+      :lists_as(owner, listed) => sets.has(owner) and listed == origin
+      :lists_block(owner, listed) => sets.has(owner) and listed == block
+      :lists_range(owner, outer) => sets.has(owner) and [block, block / 2, block / 4].has(outer)
+      :route(_, _) | :lists_set(_, _) => false
+    })
+  )
+}
+
+// The routes are drawn apart from the other facts too, so that a block often has several origins.
+test "a policy lets in, refuses and counts what the model does" (
+  drawn: List<Fact>,
+  routes: [(Block, AsNumber); 12],
+  limits: List<Limit>,
+) {
+  facts = drawn + routes.map(((block, origin)) => Fact.route(block, origin))
+  put_in_mirror(facts)
+  loaded = load(["ONE", "TWO"])
+
+  // A long policy refuses nearly everything, so each of its beginnings is tried too.
+  for size in 0..=limits.size { compare_with_model(loaded, facts, limits[..size]) }
+}
+
+fn compare_with_model(loaded: Registry, facts: [Fact], limits: [Limit]) {
+  written = limits.map(limit => limit.written())
+  entries = written.map(entry => entry[..])
+  if limits.has(:set(0)) {
+    expect loaded.expand("RS-0", Policy.new(entries)) fails ExcludedSet { name: "RS-0" }
+    return
+  }
+
+  sets = model_sets(facts, limits)
+  var admitted = List<Prefix>(), refused = List<Text>()
+  for block in blocks_by_address {
+    origins = named_origins(facts, sets, block)
+    lowest = origins.first() else continue
+    start = "{block_texts[block]} is refused, since the policy bars"
+    if limits.first_where(limit => limit.matches(block)) is some(limit) {
+      refused.push("{start} {limit.written()}")
+    } else if origins.all(origin => limits.has(:origin(origin))) {
+      refused.push("{start} AS{lowest}")
+    } else {
+      admitted.push(Prefix.parse(block_texts[block]) else panic("not a prefix"))
+    }
+  }
+
+  count = admitted.size
+  expansion = loaded.expand("RS-0", Policy.new(entries, ipv4_cap: count, ipv6_cap: 0))
+  expect expansion.filter == Filter.of(admitted)
+  expect expansion.refused.map(refusal => "{refusal}") == refused
+  if count > 0 {
+    expect loaded.expand("RS-0", Policy.new(entries, ipv4_cap: count - 1)) fails OverCap {
+      family: :ipv4,
+      count,
+      cap: count - 1,
+    }
+  }
+}

@@ -1,7 +1,7 @@
 // Scatters objects of every kind over several sources and files, and compares what's reported with
 // a slow model. It shares nothing with the code or its claims, so it would notice a slip in both.
 
-import prefixfilter { Mirror, Prefix }
+import prefixfilter { Mirror, Policy, Prefix }
 
 with prefixfilter
 
@@ -138,22 +138,26 @@ fn is_allowed(set: Int, item: Item) -> Bool {
   set == 0 or item is not :block(_) and item != :set(0)
 }
 
-// Whether one set leads to another that exists, in at least one step and at most `steps`.
-fn reaches(objects: [Placed], from: Int, to: Int, steps: Int = 3) -> Bool {
+// Whether one set leads to another that exists, in at least one step and at most `steps`, without
+// entering one that the policy names.
+fn reaches(objects: [Placed], policy: [Item], from: Int, to: Int, steps: Int = 3) -> Bool {
   steps > 0
     and members_of(objects, to) is not none
     and (members_of(objects, from) else []).any(item => {
       is_allowed(from, item)
+        and not policy.has(item)
         and item is :set(next)
-        and (next == to or reaches(objects, next, to, steps - 1))
+        and (next == to or reaches(objects, policy, next, to, steps - 1))
     })
 }
 
-fn lets_in(objects: [Placed], item: Item, wanted: Trio) -> Bool {
+fn lets_in(objects: [Placed], policy: [Item], item: Item, wanted: Trio) -> Bool {
   objects.any(it => {
     it.body is :route(block, origin, _)
       and block == wanted
       and (item == :origin(origin) or item == :block(block))
+      and not policy.has(:origin(origin))
+      and not policy.has(:block(block))
   })
 }
 
@@ -166,10 +170,12 @@ fn exists(objects: [Placed], item: Item) -> Bool {
   })
 }
 
-fn problems_in(objects: [Placed], skipped: [Skipped], sets: [Int]) -> List<Text> {
+fn problems_in(objects: [Placed], policy: [Item], skipped: [Skipped], sets: [Int]) -> List<Text> {
   var problems = List<Text>()
   for set in sets {
-    cycle = sets.filter(other => reaches(objects, set, other) and reaches(objects, other, set))
+    cycle = sets.filter(
+      other => reaches(objects, policy, set, other) and reaches(objects, policy, other, set)
+    )
     if not cycle.is_empty() {
       problems.push_unique(cycle.map(it => set_names[it]).sorted().join(" "))
     }
@@ -178,6 +184,8 @@ fn problems_in(objects: [Placed], skipped: [Skipped], sets: [Int]) -> List<Text>
       listing = "{set_names[set]} lists {item.written()}"
       if not is_allowed(set, item) {
         problems.push("{listing.upper_ascii()} unsupported")
+      } else if item is :set(_) | :absent_set and policy.has(item) {
+        problems.push("{listing} excluded")
       } else if item is :set(member) and damaged_at(objects, skipped, member) is some(place) {
         problems.push("{listing} damaged at {place}")
       } else if not exists(objects, item) {
@@ -201,16 +209,34 @@ fn summary(problem: prefixfilter.Problem) -> Text {
 
 test "a scattered mirror gives the model's filters, problems and skipped objects" (
   drawn: List<Placed>,
+  entries: [Item; 2],
 ) {
   objects = drawn.sorted_by(it => (it.source, it.file))
   skipped = put_in_mirror(objects)
   registry = prefixfilter.load(["S0", "S1", "S2"])
   expect registry.skipped.map(place => "{place}") == skipped.map(it => it.place)
 
+  compare_expansions(registry, objects, skipped, policy: [])
+  compare_expansions(registry, objects, skipped, policy: entries)
+}
+
+fn compare_expansions(
+  registry: prefixfilter.Registry,
+  objects: [Placed],
+  skipped: [Skipped],
+  policy: [Item],
+) {
+  written = policy.map(item => item.written().lower_ascii())
+  parsed = Policy.new(written.map(entry => entry[..]))
   all: List<Int> = [0, 1, 2]
   for top in all {
+    if policy.has(:set(top)) {
+      expect registry.expand(set_names[top], parsed) fails prefixfilter.ExcludedSet { .. }
+      continue
+    }
+
     if damaged_at(objects, skipped, top) is some(place) {
-      _ = registry.expand(set_names[top]) catch prefixfilter.DamagedSet(e) {
+      _ = registry.expand(set_names[top], parsed) catch prefixfilter.DamagedSet(e) {
         expect "{e}" == "{set_names[top]} is damaged at {place}"
         continue
       }
@@ -219,20 +245,24 @@ test "a scattered mirror gives the model's filters, problems and skipped objects
     }
 
     if members_of(objects, top) is none {
-      expect registry.expand(set_names[top]) fails prefixfilter.UnknownSet { .. }
+      expect registry.expand(set_names[top], parsed) fails prefixfilter.UnknownSet { .. }
       continue
     }
 
-    expansion = registry.expand(set_names[top])
-    sets = all.filter(set => set == top or reaches(objects, top, set))
+    expansion = registry.expand(set_names[top], parsed)
+    sets = all.filter(set => set == top or reaches(objects, policy, top, set))
     expect expansion.sets.sorted() == sets.map(set => set_names[set]).sorted()
-    expect expansion.problems.map(summary).sorted() == problems_in(objects, skipped, sets).sorted()
+    expect expansion.problems.map(summary).sorted()
+      == problems_in(objects, policy, skipped, sets).sorted()
 
     items =
       sets.flat_map(set => (members_of(objects, set) else []).filter(it => is_allowed(set, it)))
     for block in 0..3 {
       route = Prefix.parse(blocks[block]) else panic("not a prefix")
-      expect expansion.filter.permits(route) == items.any(item => lets_in(objects, item, block))
+      is_named = items.any(item => lets_in(objects, [], item, block))
+      gets_in = items.any(item => lets_in(objects, policy, item, block))
+      expect expansion.filter.permits(route) == gets_in
+      expect expansion.refused.count(it => it.prefix == route) == Int(is_named and not gets_in)
     }
   }
 }
