@@ -2,7 +2,7 @@
 
 import grants
 import io
-import prefixfilter { Expansion, Mirror, MirrorFolder, Output, OutputFile, Registry }
+import prefixfilter { Expansion, Mirror, MirrorFolder, Output, OutputFile, Policy, Registry }
 
 const as_count = 1 << 16
 const routes_per_as = 16  // in each family
@@ -40,6 +40,30 @@ fn check_filter(expansion: Expansion) {
   check(expansion.filter.ipv6.size == as_count * routes_per_as, "the IPv6 list")
 }
 
+const barred_count = 4096
+
+// Returns a policy of 10,000 entries, which bars all of IPv4 and the first AS numbers. The ranges
+// before the last nest at every length around the IPv6 routes, and match none of them.
+fn long_policy() -> Policy {
+  var entries: List<Text> = List.filled_by(barred_count, number => "AS{number}")
+  for number in 0..1000 { entries.push("AS-NOWHERE-{number}") }
+  for number in 0..9999 - entries.size {
+    block = if number % 49 < 16 { "::" } else { "2001::" }
+    entries.push("{block}/{number % 49}^{49 + number % 80}-128")
+  }
+
+  entries.push("16.0.0.0/4^+")
+  Policy.new(entries.map(entry => entry[..]), ipv4_cap: 0)
+}
+
+fn check_refusals(expansion: Expansion) {
+  (all, barred) = (as_count * routes_per_as, barred_count * routes_per_as)
+  check(expansion.filter.ipv4.is_empty(), "the IPv4 list under a policy")
+  check(expansion.filter.ipv6.size == all - barred, "the IPv6 list under a policy")
+  check(expansion.refused.count(it => it.reason is :range(_)) == all, "the barred range")
+  check(expansion.refused.count(it => it.reason is :origin(_)) == barred, "the barred origins")
+}
+
 fn load(folder: Path) -> Registry {
   io.make_folders("{folder}/BIG")
   io.save("{folder}/BIG/sets.db", sets(), durable: false)
@@ -52,6 +76,10 @@ fn main() {
     registry = load(folder)
     check(registry.skipped.is_empty(), "the skipped objects")
     check_filter(registry.expand("RS-ALL"))
+
+    policy = long_policy()
+    check_refusals(registry.expand("RS-ALL", policy))
+    check_refusals(registry.expand("AS-0", policy))
 
     expansion = registry.expand("AS-0")
     check_filter(expansion)
