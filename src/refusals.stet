@@ -62,20 +62,31 @@ internal fn Policy.judge(self, routes: [Route]) -> (List<Prefix>, List<Refusal>)
   claim every refusal in result.1 { @explains(refusal, routes) }
   claim result.0.all_distinct(prefix => prefix) and are_in_order(result.1)
 
-  var admitted = Set<Prefix>(), reasons = Map<Prefix, Reason>()
+  var admitted = List<Prefix>(), reasons = Map<Prefix, Reason>()
   for route in routes {
     if @ranges.first_match(route.prefix) is some(entry) {
       reasons[route.prefix] = :range(entry)
     } else if not @origins.has(route.origin) {
-      admitted.add(route.prefix)
+      admitted.push(route.prefix)
     } else if not (reasons.get(route.prefix) is some(:origin(lowest)) and lowest < route.origin) {
       reasons[route.prefix] = :origin(route.origin)
     }
   }
 
   // One route object that isn't barred is enough, however many others are.
-  reasons.retain((prefix, _) => not admitted.has(prefix))
-  (admitted.keys(), in_order(reasons))
+  for prefix in admitted { reasons.swap_remove(prefix) }
+
+  (without_repeats(admitted), in_order(reasons))
+}
+
+// This is faster than a Set, since `Filter.of` needs the same order and then finds its sort done.
+fn without_repeats(take prefixes: List<Prefix>) -> List<Prefix> {
+  claim every prefix: Prefix { result.has(prefix) == (old prefixes).has(prefix) }
+  claim result.all_distinct(prefix => prefix)
+
+  prefixes.sort_by(prefix => (Int(prefix.family), prefix.length, prefix.address))
+  prefixes.dedup()
+  prefixes
 }
 
 fn in_order(reasons: Map<Prefix, Reason>) -> List<Refusal> {
