@@ -45,3 +45,13 @@ internal fn Policy.check_caps(self, admitted: [Prefix]) fails OverCap {
     if count > cap { fail OverCap { family, count, cap } }
   }
 }
+
+// A router can't be made to take more routes than are counted.
+internal proof fn no_more_than_counted(taken: [Prefix], admitted: [Prefix], family: Family) {
+  require taken.all_distinct(prefix => prefix)
+  require every prefix in taken { prefix.family == family and admitted.has(prefix) }
+  claim taken.size <= admitted.count(prefix => prefix.family == family)
+
+  filter_is(admitted, prefix => prefix.family == family)
+  pigeonhole(taken, prefix => prefix, admitted.filter(prefix => prefix.family == family))
+}

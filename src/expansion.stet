@@ -77,6 +77,24 @@ pub fn Registry.expand(self, top_set: Str, policy: Policy = Policy.empty()) -> E
     }
   }
 
+  // However the filter's entries are merged, a router takes nothing in a barred range, and no more
+  // routes than a cap.
+  claim if succeeds {
+    every prefix: Prefix {
+      if result.filter.permits(prefix) { not policy.has_range_for(prefix) }
+    }
+  }
+
+  claim if succeeds {
+    every family: Family, taken: List<Prefix> {
+      if taken.all_distinct(prefix => prefix)
+          and (every prefix in taken { prefix.family == family and result.filter.permits(prefix) })
+          and policy.cap(family) is some(cap) {
+        taken.size <= cap
+      }
+    }
+  }
+
   claim if succeeds { @reports_members(result.sets, policy, result.problems) }
   claim terminates
 
@@ -87,6 +105,15 @@ pub fn Registry.expand(self, top_set: Str, policy: Policy = Policy.empty()) -> E
   sets = @sets_under(top, policy)
   (admitted, refused) = policy.judge(@routes_in(sets))
   policy.check_caps(admitted)
+  prove every family: Family, taken: List<Prefix> {
+    if taken.all_distinct(prefix => prefix)
+        and every prefix in taken { prefix.family == family and admitted.has(prefix) } {
+      taken.size <= admitted.count(prefix => prefix.family == family)
+    }
+  } by {
+    no_more_than_counted(taken, admitted, family)
+  }
+
   problems = @cycles(sets).map(cycle => Problem.cycle(cycle)) + @member_problems(sets, policy)
   Expansion { filter: Filter.of(admitted), sets, problems, refused }
 }

@@ -67,12 +67,24 @@ fn Registry.is_missing(self, member: Member) -> Bool {
 fn Registry.member_problems(self, sets: [Text], policy: Policy) -> List<Problem> {
   claim @reports_members(sets, policy, result)
 
-  sets.flat_map(
-    set => @members(set).filter_map(member => @problem_with(Listing { set, member }, policy))
-  )
+  problems = sets.flat_map(set => {
+    @members(set).filter_map(member => @problem_with(Listing { set, member }, policy))
+  })
+
+  prove every problem: Problem {
+    problems.has(problem) == any set in sets {
+      any member in @members(set) { @is_reported_as(Listing { set, member }, policy, problem) }
+    }
+  }
+
+  problems
 }
 
 fn Registry.problem_with(self, listing: Listing, policy: Policy) -> Problem? {
+  claim every problem: Problem {
+    (result == problem) == @is_reported_as(listing, policy, problem)
+  }
+
   if listing.member is :unsupported(_) { return :unsupported(listing) }
   if listing.member is :set(name) and policy.excludes(name) { return :excluded(listing) }
   if listing.member is :set(name) and @damaged.get(name) is some(place) {
@@ -80,6 +92,20 @@ fn Registry.problem_with(self, listing: Listing, policy: Policy) -> Problem? {
   }
 
   if @is_missing(listing.member) { :missing(listing) } else { none }
+}
+
+spec fn Registry.is_reported_as(self, listing: Listing, policy: Policy, problem: Problem) -> Bool {
+  is_excluded = listing.member is :set(name) and policy.excludes(name)
+  match problem {
+    :cycle(_) => false
+    :excluded(it) => it == listing and is_excluded
+    :missing(it) => it == listing and not is_excluded and @lacks(listing.member)
+    :unsupported(it) => it == listing and listing.member is :unsupported(_)
+    :damaged(it, place) => it == listing
+      and not is_excluded
+      and listing.member is :set(name)
+      and @damaged.get(name) == place
+  }
 }
 
 // Whether `problems` has each member of `sets` that's missing, unsupported, damaged or

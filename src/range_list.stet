@@ -11,7 +11,17 @@ pub type RangeList {
 }
   claim every entry in @entries { @block_lengths.has(entry.prefix.length) }
   claim every block: Prefix, length: Length {
-    @positions.get((block, length)) == @entries.find_where(entry => spans(entry, block, length))
+    if @positions.get((block, length)) is some(at) {
+      at < @entries.size and spans(@entries[at], block, length)
+    }
+  }
+
+  claim every at, entry in @entries {
+    every length: Length {
+      if spans(entry, entry.prefix, length) {
+        @positions.get((entry.prefix, length)) is some(first) and first <= at
+      }
+    }
   }
 
 spec fn spans(entry: Entry, block: Prefix, length: Int) -> Bool {
@@ -24,6 +34,14 @@ pub fn RangeList.push(edit self, entry: Entry) {
   claim @entries == old @entries + [entry]
 
   for length in entry.min_length..entry.max_length + 1 {
+    invariant @entries == old @entries and identical(@block_lengths, old @block_lengths)
+    invariant every block: Prefix, other: Length {
+      is_new =
+        not (old @positions).has((block, other)) and spans(entry, block, other) and other < length
+      @positions.get((block, other))
+        == if is_new { @entries.size } else { (old @positions).get((block, other)) }
+    }
+
     _ = @positions.get_or_insert((entry.prefix, length), @entries.size)
   }
 
@@ -38,6 +56,12 @@ pub fn RangeList.first_match(self, route: Prefix) -> Entry? {
 
   var first = @entries.size
   for length in @block_lengths {
+    invariant 0 <= first <= @entries.size
+    invariant if first < @entries.size { @entries[first].matches(route) }
+    invariant every at in 0..first {
+      if @entries[at].matches(route) { _rest.has(@entries[at].prefix.length) }
+    }
+
     if length <= route.length
         and Prefix.around(route.family, route.address, length) is some(block)
         and @positions.get((block, route.length)) is some(position) {

@@ -18,14 +18,18 @@ pub Refusal is Shown {
 }
 
 internal spec fn Policy.bars(self, route: Route) -> Bool {
-  @origins.has(route.origin) or any entry in @ranges.entries { entry.matches(route.prefix) }
+  @origins.has(route.origin) or @has_range_for(route.prefix)
+}
+
+internal spec fn Policy.has_range_for(self, prefix: Prefix) -> Bool {
+  any entry in @ranges.entries { entry.matches(prefix) }
 }
 
 // Whether this is the reason to give for a refused prefix, if `routes` are the named route objects.
 internal spec fn Policy.explains(self, refusal: Refusal, routes: [Route]) -> Bool {
   match refusal.reason {
     :range(entry) => is_first_match(@ranges.entries, refusal.prefix, entry)
-    :origin(lowest) => (every entry in @ranges.entries { not entry.matches(refusal.prefix) })
+    :origin(lowest) => not @has_range_for(refusal.prefix)
       and routes.has(Route { prefix: refusal.prefix, origin: lowest })
       and every route in routes {
         if route.prefix == refusal.prefix { lowest <= route.origin }
@@ -63,7 +67,23 @@ internal fn Policy.judge(self, routes: [Route]) -> (List<Prefix>, List<Refusal>)
   claim result.0.all_distinct(prefix => prefix) and are_in_order(result.1)
 
   var admitted = List<Prefix>(), reasons = Map<Prefix, Reason>()
-  for route in routes {
+  for at, route in routes {
+    invariant every prefix: Prefix {
+      admitted.has(prefix)
+        == any earlier in routes[..at] { earlier.prefix == prefix and not @bars(earlier) }
+    }
+
+    invariant every prefix: Prefix {
+      reasons.has(prefix)
+        == any earlier in routes[..at] { earlier.prefix == prefix and @bars(earlier) }
+    }
+
+    invariant every prefix: Prefix {
+      if reasons.get(prefix) is some(reason) and not admitted.has(prefix) {
+        @explains(Refusal { prefix, reason }, routes[..at])
+      }
+    }
+
     if @ranges.first_match(route.prefix) is some(entry) {
       reasons[route.prefix] = :range(entry)
     } else if not @origins.has(route.origin) {
@@ -74,7 +94,14 @@ internal fn Policy.judge(self, routes: [Route]) -> (List<Prefix>, List<Refusal>)
   }
 
   // One route object that isn't barred is enough, however many others are.
-  for prefix in admitted { reasons.swap_remove(prefix) }
+  spec barred = reasons
+  for at, prefix in admitted {
+    invariant every other: Prefix {
+      reasons.get(other) == if admitted[..at].has(other) { none } else { barred.get(other) }
+    }
+
+    reasons.swap_remove(prefix)
+  }
 
   (without_repeats(admitted), in_order(reasons))
 }

@@ -7,7 +7,7 @@ import printf
 import ./entry { Entry }
 import ./filter { Filter }
 import ./member { Member }
-import ./policy { OverCap, Policy, Refusal, are_in_order }
+import ./policy { OverCap, Policy, Refusal, are_in_order, no_more_than_counted }
 import ./prefix { Family, Prefix }
 import ./route_index { RouteIndex }
 import ./source { Place, Route, Source, holds_its_dumps, no_set_is_overlooked }
