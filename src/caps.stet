@@ -52,6 +52,5 @@ internal proof fn no_more_than_counted(taken: [Prefix], admitted: [Prefix], fami
   require every prefix in taken { prefix.family == family and admitted.has(prefix) }
   claim taken.size <= admitted.count(prefix => prefix.family == family)
 
-  filter_is(admitted, prefix => prefix.family == family)
   pigeonhole(taken, prefix => prefix, admitted.filter(prefix => prefix.family == family))
 }
