@@ -2,7 +2,8 @@
 
 A Stet package that builds a customer's IPv4 and IPv6 prefix filter from a local mirror of a routing
 registry. It follows their as-set or route-set down to the route objects, merges neighboring prefixes
-into entries with length ranges, and reports cycles and missing or damaged members.
+into entries with length ranges, and reports cycles and missing or damaged members. A
+[policy](#a-policy) of yours can limit what gets in.
 
 ## Using it
 Add it with `stet add DIR net/prefixfilter`, and write `may use files` below its entry in
@@ -49,11 +50,52 @@ demo/main.stet does the same from a command line:
 | Call | What it does |
 |-|-|
 | `load(sources)` | Reads those sources through the `Mirror` port. It fails if any of their files can't be read, isn't RPSL, stops in the middle of a line or has no sign of registry data. Malformed objects are left out, and listed in `skipped`. |
-| `registry.expand(set)` | Returns the `filter`, the `sets` that went into it, and their `problems`. It fails only with `UnknownSet`, if there's no such set, or `DamagedSet`. |
+| `registry.expand(set, policy)` | Returns the `filter`, the `sets` that went into it, their `problems`, and the prefixes that the policy `refused`. The policy is optional. It fails only with `UnknownSet`, if there's no such set, or `DamagedSet`, and under a policy with `ExcludedSet` or `OverCap`. |
+| `Policy.new(entries, ipv4_cap, ipv6_cap)` | Makes a policy, with optional caps. It fails with `BadPolicyEntry`, which names the first bad entry. |
 | `write(filter, list_name)` | Saves `filter.commands(list_name)` through the `Output` port. `OutputFile` does that atomically, by way of a hidden file beside the chosen one. |
 | `filter.ipv4`, `filter.ipv6` | The entries, each with a `prefix`, a `min_length` and a `max_length`, for writing another router's syntax. |
 | `filter.permits(prefix)` | Says whether a route would get in. `Prefix.parse` makes a prefix. |
 | `Filter.of(prefixes)` | Aggregates prefixes of your own. The list is exact, but not always the shortest possible. |
+
+## A policy
+Anyone can register anything, so expand a customer's set under a policy. Import `Policy` too, and
+replace the `expand` line above with these:
+
+```stet
+policy = Policy.new(
+  [
+    "0.0.0.0/0", "::/0",  // default routes
+    "10.0.0.0/8^+", "172.16.0.0/12^+", "192.168.0.0/16^+", "fc00::/7^+",  // private space
+    "0.0.0.0/0^25-32", "::/0^49-128",  // anything longer than /24 or /48
+  ],
+  ipv4_cap: 1000,
+  ipv6_cap: 200,
+)
+
+expansion = registry.expand("AS-EXAMPLE", policy)
+for refusal in expansion.refused { Console.print("{refusal}") }
+```
+
+That leaves the three /25s out of the filter, and also prints
+
+    192.0.2.0/25 is refused, since the policy bars 0.0.0.0/0^25-32
+    192.0.2.128/25 is refused, since the policy bars 0.0.0.0/0^25-32
+    198.51.100.0/25 is refused, since the policy bars 0.0.0.0/0^25-32
+
+Add your own addresses, your AS number and your upstreams' sets to the list. Entries are written like
+a route-set's members, in either case.
+
+| In a policy | What it does |
+|-|-|
+| A set, such as `AS-UPSTREAM` | Excludes it. It isn't followed, and a set that lists it gets an `:excluded` problem. Expanding it fails with `ExcludedSet`. |
+| An AS number, such as `AS64511` | Bars the route objects with that origin. |
+| A range, such as `10.0.0.0/8^+` | Bars the route objects that it matches. A bare prefix matches only itself. |
+| A cap | Limits how many prefixes of the family get in, counted before merging. Over it, expansion fails with `OverCap`, which has the `family`, the `count` and the `cap`, so you keep the old filter. |
+
+A prefix gets in if the sets name a route object for it that isn't barred. Every other prefix that
+they name is in `refused`, with a `reason` that's `:range(entry)` or `:origin(number)`. One registry
+serves any number of policies. With 10,000 entries, a customer with two million prefixes takes about
+a second, and a few seconds if the ranges' blocks have a hundred different lengths.
 
 ## The mirror
 The mirror has a folder for each source, with uncompressed RPSL dumps directly inside it. Every file
@@ -74,7 +116,11 @@ and 65,000 sets takes about 4 seconds and 400 MB.
   can give a wider filter.
 - Nothing checks that what a customer lists is theirs. An as-set may list any AS number, and a range
   gets its route objects whatever their origin. So `0.0.0.0/0^+` lets in every IPv4 route in the
-  mirror, and nothing is reported.
+  mirror that your policy doesn't bar, and nothing is reported.
+- Only a prefix or a range in a policy keeps addresses out for certain. What an excluded set lists
+  still counts if it's reached another way, and a barred AS's prefix still gets in by a route object
+  with another origin. A range doesn't bar the blocks around it, so `10.0.0.0/8^+` leaves `10.0.0.0/7`.
+- A policy's entry that matches nothing isn't reported, so a misspelled set's name excludes nothing.
 - A name with a range operator, such as `AS64500^+`, is reported and adds nothing, not even that
   name's own routes.
 - The mirror has no sizes or checksums. A dump that's cut between lines, or switches to CR line ends
@@ -117,14 +163,20 @@ From the mirror to the registry:
   class or of two, and each set that its source already had, and no others.
 
 From the registry to the filter:
-- Expansion fails exactly when the top set is unknown or damaged. It says which, and gives a damaged
-  one's place.
-- Expansion always ends, and visits exactly the undamaged sets that the top set reaches, once each.
-- The filter, length ranges included, permits exactly the registered prefixes that those sets name.
-  `Filter.of` permits exactly the prefixes that it's given.
+- A policy has just the entries and caps that you gave it, with its ranges in your order. It fails
+  exactly when an entry is bad, and names the first.
+- Expansion fails exactly when the top set is excluded, unknown or damaged, or a family is over its
+  cap. It says which, and gives a damaged set's place, or the family (IPv4 first), count and cap.
+- Expansion always ends, and visits exactly the undamaged sets that the top set reaches without
+  entering an excluded one, once each.
+- The filter, length ranges included, permits exactly the prefixes for which those sets name a route
+  object that isn't barred. So it's never cut down to fit a cap, and it never permits more prefixes
+  than the cap. `Filter.of` permits exactly the prefixes that it's given.
+- `refused` has exactly the other prefixes that they name, once each and in order. Each reason is the
+  policy's first range that matches, or else the lowest origin of the named route objects.
 - Each entry's range lies between its prefix length and its family's maximum.
-- Every missing, unsupported or damaged member of those sets is reported as such, a damaged one with
-  its place, and no other member is.
+- Every missing, unsupported, damaged or excluded member of those sets is reported as such, a damaged
+  one with its place, and no other member is. An excluded one isn't also missing or damaged.
 
 From the filter to the file:
 - The commands clear each family's list, and then permit each entry's own prefix and range, or deny
@@ -153,12 +205,14 @@ On disk:
 
 ## What's only tested
 - That the definitions above say what was meant, by examples and by two slow models that go from
-  dumps' text to filters. One also checks the problems, damaged sets and `skipped`.
+  dumps' text to filters. One also checks the problems, damaged sets and `skipped`, and the other
+  the reasons and caps. Both run with and without a policy.
 - Which sets are reported as a cycle, against a plain search. No claim says that any are.
 - That a dump with a cut line, other line ends, or a lost or added blank line lets no stranger in,
   and either gives the same filter, fails, or has something in `skipped`. Blank lines are tried with
   a stranger's sets in a second source, and the rest with one source.
 - That long lists and overlapping ranges take memory in step with their size.
+- That a policy of 10,000 entries copes with two million routes. Its times were measured by hand.
 - That each problem is reported only once, the order of `skipped`, which error a failed load gives,
   and the wording of messages.
 - That neighbors do get merged, and that no two entries overlap.

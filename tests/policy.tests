@@ -200,3 +200,21 @@ test "going over a cap can be shown to a person" {
   expect "{OverCap { family: :ipv6, count: 1, cap: 0 }}"
     == "1 IPv6 prefix would get in, over the cap of 0"
 }
+
+test "the README's policy bars default routes, private space and long prefixes, and no more" {
+  barred = """
+    0.0.0.0/0 10.0.0.0/8 10.255.255.0/24 172.16.0.0/12 172.31.255.0/24 192.0.2.0/25 192.0.2.1/32
+    192.168.0.0/16 192.168.255.0/24 ::/0 2001:db8::/49 2001:db8::1/128 fc00::/7 fdff::/48
+    """
+  allowed = "11.0.0.0/8 172.15.255.0/24 172.32.0.0/24 192.0.2.0/24 192.169.0.0/16 2001:db8::/48"
+  for block in "{allowed} {barred}".words() { Mirror.add_route("RIPE", block, "AS1") }
+  Mirror.add_set("RIPE", "AS-A", ["AS1"])
+  policy = Policy.new([
+    "0.0.0.0/0", "::/0", "10.0.0.0/8^+", "172.16.0.0/12^+", "192.168.0.0/16^+", "fc00::/7^+",
+    "0.0.0.0/0^25-32", "::/0^49-128",
+  ])
+
+  expansion = prefixfilter.load(["RIPE"]).expand("AS-A", policy)
+  expect lets_in_just(expansion, allowed)
+  expect expansion.refused.map(refusal => refusal.prefix) == barred.words().map(cidr)
+}
