@@ -1,7 +1,11 @@
 # Notes
 
 ## Open questions about the spec
-None.
+- Should `RADB::AS-X` get RADB's set when a more trusted source has an AS-X too? The ticket on
+  sources says that it means RADB's set, but rule 8 forbids that, and the ticket doesn't lift it. So
+  the set is unavailable, and the message names the more trusted source. The cost is that a customer
+  whose set really is the RADB one gets no filter, unless RADB is loaded first for them. Allowing it
+  would let anyone who can edit a listed set bring in a less trusted namesake.
 
 ## Rules that must always hold
 1. A prefix gets into a customer's filter exactly when the sets that went in name a route object for
@@ -19,6 +23,9 @@ None.
 11. No filter lets in a prefix that its policy refuses, however its entries are merged.
 12. Every prefix named by the sets that went in is either let in or listed as refused, never both.
 13. A filter is never over its cap, and never cut down to fit.
+14. A name with a source never gets another source's set.
+15. A set that the policy excludes stays out, however its name is written.
+16. Where no name has a source, every answer is as it would be without that form, and as fast.
 
 ## Other rules
 - Listing a prefix doesn't register it. It needs a route object, and is otherwise reported as
@@ -41,7 +48,7 @@ None.
 - If one source has two sets of one name, the first counts, and the second is listed as skipped.
 - A set is damaged in a source if a skipped object there has its name among the items of any `as-set`
   or `route-set` attribute, and that source has no well-formed set of that name. Its place is that of
-  the first such object. The first source where a name is either well-formed or damaged decides.
+  the first such object. For a plain name, the first source where it's well-formed or damaged decides.
 - A damaged member isn't among an expansion's `sets`. It's reported as damaged, and not as missing,
   once for each set that lists it. A route-set that an as-set lists is reported as one that can't be
   expanded, damaged or not.
@@ -75,3 +82,17 @@ None.
   objects.
 - A cap may be zero. It counts each prefix that gets in once, before merging. If both families are
   over, the failure is for IPv4.
+- A name has a source if it's one or more letters, digits, `-` or `_`, then `::`, then a set's name
+  with no `::` in it. That last part is its plain name, and alone decides which kind of set it is. Any
+  other text is read whole.
+- A name with a source is never looked up whole, so a set that's registered under such a text can't
+  be reached. The form is read in a top set, a member and a policy's entry, and not in `member-of`.
+- A name with a source is excluded if the policy has its plain name, with any source or none. Else
+  it's damaged if that source has the set only damaged, whatever the others have. Else it's
+  unavailable if the source wasn't loaded, hasn't got the set, or comes after one that has the name,
+  and the reason is the first of those. An unavailable member isn't also missing, and closes no cycle.
+- A source matches its folder's name in either case. Folders whose names differ only in case count
+  as one source, and the first of them that has the set decides.
+- An expansion's `sets` and its cycles give plain names. Other problems, and `DamagedSet` and
+  `ExcludedSet`, give a name as it was written, in upper case. So a set that lists both `AS-X` and
+  `RIPE::AS-X` can have a problem for each.
