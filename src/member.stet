@@ -8,7 +8,7 @@ pub table SetKind | class: Str  | name_start: Str {
 }
 
 pub type Member =
-  | set(Text)          // whatever that set names
+  | set(Text)          // whatever that set names, written with or without its source
   | origin(u32)        // the route objects with this AS number as their origin
   | routes(Entry)      // the route objects that this prefix or range matches
   | unsupported(Text)  // nothing
@@ -55,6 +55,42 @@ pub fn kind_of_set(name: Str) -> SetKind? {
   none
 }
 
+const source_characters = ascii_set_where(c => c is 'A'..='Z' | '0'..='9' | '-' | '_')
+
+// Whether the text is a source, then `::`, then a set's name with no `::` in it.
+pub spec fn has_source(text: [u8]) -> Bool {
+  colon = text.find_or_end(':')
+  0 < colon < text.size - 1
+    and (every c in text[..colon] { 'A' <= c <= 'Z' or '0' <= c <= '9' or c == '-' or c == '_' })
+    and text[colon + 1] == ':'
+    and (any kind: SetKind { names_set(text[colon + 2..], kind) })
+    and not text[colon + 2..].contains("::")
+}
+
+spec fn without_source(text: [u8]) -> [u8] {
+  if has_source(text) { text[text.find_or_end(':') + 2..] } else { text }
+}
+
+// Splits a name such as RIPE::AS-CUSTOMERS into its source and its plain name.
+pub fn cut_source(text: Str) -> (Str, Str)? {
+  claim (result is not none) == has_source(text)
+  claim if result is some((source, name)) {
+    source.bytes == text.bytes[..text.bytes.find_or_end(':')] and name.bytes == without_source(text)
+  }
+
+  (source, rest) = text.cut(':')
+  name = try (try rest).strip_prefix(":")
+  if source.is_empty() or source.skip(0, source_characters) < source.size { return none }
+  if kind_of_set(name) is none or name.contains("::") { return none }
+  (source, name)
+}
+
+pub fn plain_name(text: Str) -> Str {
+  claim result.bytes == without_source(text)
+
+  if cut_source(text) is some((_, name)) { name } else { text }
+}
+
 // Whether the text is AS and then this number, in decimal.
 pub spec fn spells_as(text: [u8], number: u32) -> Bool {
   text.size > 2
@@ -72,7 +108,8 @@ pub fn parse_as_number(text: Str) -> u32? {
 
 // Whether the text stands for this member, when it's listed in that kind of set.
 pub spec fn spells_member(text: [u8], listed_in: SetKind, member: Member) -> Bool {
-  is_set = names_set(text, :as_set) or listed_in == :route_set and names_set(text, :route_set)
+  plain = without_source(text)
+  is_set = names_set(plain, :as_set) or listed_in == :route_set and names_set(plain, :route_set)
   match member {
     :origin(number) => spells_as(text, number)
     :set(name) => name == text and is_set
@@ -89,7 +126,7 @@ internal fn Member.parse(text: Str, listed_in: SetKind) -> Member {
   claim every member: Member { (result == member) == spells_member(text, listed_in, member) }
 
   if parse_as_number(text) is some(number) { return :origin(number) }
-  if kind_of_set(text) is some(kind) and (kind == :as_set or listed_in == :route_set) {
+  if kind_of_set(plain_name(text)) is some(kind) and (kind == :as_set or listed_in == :route_set) {
     return :set(text)
   }
 
