@@ -4,7 +4,7 @@ part caps, refusals
 
 import printf
 import ./entry { Entry }
-import ./member { Member, spells_member }
+import ./member { Member, plain_name, spells_member }
 import ./prefix { Family, Prefix }
 import ./range_list { RangeList, is_first_match }
 import ./source { Route }
@@ -35,8 +35,8 @@ pub fn Policy.empty() -> Policy {
 }
 
 // Each entry is written like a route-set's member, in either case. A set's name excludes that set,
-// and an AS number, a prefix or a range bars the route objects that it names. A cap is the most
-// prefixes of its family that may get in.
+// whatever source is in front of it, and an AS number, a prefix or a range bars the route objects
+// that it names. A cap is the most prefixes of its family that may get in.
 pub fn Policy.new(entries: [Str], ipv4_cap: Size? = none, ipv6_cap: Size? = none) -> Policy
     fails BadPolicyEntry {
   claim fails == any entry in entries { is_bad(entry) }
@@ -54,7 +54,7 @@ pub fn Policy.new(entries: [Str], ipv4_cap: Size? = none, ipv6_cap: Size? = none
   var policy = Policy { ipv4_cap, ipv6_cap }
   for entry in entries {
     match read_entry(entry) {
-      :set(name) => policy.sets.add(name)
+      :set(name) => policy.sets.add(plain_name(name))
       :origin(number) => policy.origins.add(number)
       :routes(range) => policy.ranges.push(range)
       :unsupported(_) => fail BadPolicyEntry { entry }
@@ -64,6 +64,7 @@ pub fn Policy.new(entries: [Str], ipv4_cap: Size? = none, ipv6_cap: Size? = none
   policy
 }
 
+// `set` is a plain name.
 internal fn Policy.excludes(self, set: Str) -> Bool {
   claim result == @sets.has(set)
 
@@ -80,7 +81,10 @@ spec fn is_bad(entry: Str) -> Bool { read_entry(entry) is :unsupported(_) }
 
 // Whether the policy has just these entries, with the ranges in this order.
 spec fn Policy.is_written_as(self, entries: [Member]) -> Bool {
-  (every name: Text { @sets.has(name) == entries.has(:set(name)) })
+  (every name: Text {
+    @sets.has(name)
+      == any entry in entries { entry is :set(written) and plain_name(written) == name }
+  })
     and (every number: u32 { @origins.has(number) == entries.has(:origin(number)) })
     and @ranges.entries
       == entries.filter_map(entry => if entry is :routes(range) { range } else { none })

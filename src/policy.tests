@@ -6,6 +6,13 @@ test "entries are sets, AS numbers and ranges, in either case, and may repeat" {
   expect policy.ranges.entries == [range("2001:db8::/32^+"), range("10.0.0.0/8")]
 }
 
+test "a source in an entry is ignored" {
+  policy = Policy.new(["arin::as-a", "RIPE::AS-A", "RIPE::AS1:RS-B", "RIPE::RADB::AS-C"])
+  expect policy.sets.keys() == ["AS-A", "AS1:RS-B", "RIPE::RADB::AS-C"]
+  entry = each("RIPE::AS1", "RIPE::10.0.0.0/8", "RIPE::")
+  expect Policy.new([entry]) fails BadPolicyEntry { entry }
+}
+
 test "an entry is one member, and a bad one is named as it was given" {
   entry = each("upstream", " AS1", "AS1\n", "AS1,AS2", "AS-A AS-B", "rs-a^+", "10.0.0.0")
   expect Policy.new([entry]) fails BadPolicyEntry { entry }
