@@ -35,4 +35,6 @@ pub type Problem = registry.Problem
 pub type Reason = policy.Reason
 pub type Refusal = policy.Refusal
 pub type Registry = registry.Registry
+pub type Unavailability = registry.Unavailability
+pub type UnavailableSet = registry.UnavailableSet
 pub type UnknownSet = registry.UnknownSet

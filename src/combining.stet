@@ -11,9 +11,11 @@ pub fn combine(take sources: List<Source>) -> Registry {
   }
 
   var sets = Map<Text, List<Member>>(), damaged = Map<Text, Place>()
+  var catalogs = List<Catalog>()
   var origins = Map<u32, List<Prefix>>(), routes = List<Route>(), skipped = List<Place>()
   for at, source in take sources {
     invariant are_sets_of(sets, damaged, (old sources)[..at])
+    invariant are_catalogs_of(catalogs, (old sources)[..at])
 
     // What the earlier sources gave an AS number outlasts the later ones.
     invariant are_origins_of(origins, (old sources)[..at])
@@ -24,17 +26,19 @@ pub fn combine(take sources: List<Source>) -> Registry {
     invariant skipped == (old sources)[..at].flat_map(earlier => earlier.skipped)
 
     add_sets(edit sets, edit damaged, source)
+    catalogs.push(catalog_of(source))
     add_origins(edit origins, source)
     routes.extend(source.routes)
     skipped.extend(source.skipped)
   }
 
-  Registry { sets, damaged, origins, routes: RouteIndex.of(routes), skipped }
+  Registry { sets, damaged, catalogs, origins, routes: RouteIndex.of(routes), skipped }
 }
 
 // Whether the registry has all that these sources do, and nothing else.
 pub spec fn is_made_of(registry: Registry, sources: [Source]) -> Bool {
   are_sets_of(registry.sets, registry.damaged, sources)
+    and are_catalogs_of(registry.catalogs, sources)
     and are_origins_of(registry.origins, sources)
     and (every route: Route { registry.routes.has(route) == is_registered(sources, route) })
     and registry.skipped == sources.flat_map(source => source.skipped)
@@ -67,6 +71,18 @@ spec fn is_as_in(source: Source, name: Text, members: List<Member>?, damage: Pla
       and every member: Member { found.has(member) == source.has_member(name, member) }
   } else {
     members is none and damage == source.skipped_sets.get(name)
+  }
+}
+
+spec fn are_catalogs_of(catalogs: [Catalog], sources: [Source]) -> Bool {
+  catalogs.size == sources.size
+    and every i, source in sources { is_catalog_of(catalogs[i], source) }
+}
+
+spec fn is_catalog_of(catalog: Catalog, source: Source) -> Bool {
+  catalog.source == source.name.upper_ascii() and every name: Text {
+    catalog.sets.has(name) == source.has_set(name)
+      and catalog.skipped_sets.get(name) == source.skipped_sets.get(name)
   }
 }
 
@@ -145,6 +161,16 @@ fn add_sets(edit sets: Map<Text, List<Member>>, edit damaged: Map<Text, Place>, 
     }
 
     if not sets.has(name) and not damaged.has(name) { damaged[name] = place }
+  }
+}
+
+fn catalog_of(source: Source) -> Catalog {
+  claim is_catalog_of(result, source)
+
+  Catalog {
+    source: source.name.upper_ascii(),
+    sets: source.set_names(),
+    skipped_sets: source.skipped_sets,
   }
 }
 

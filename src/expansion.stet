@@ -18,7 +18,8 @@ pub UnknownSet is Shown {
   fn text(self) -> Text { "no source has a set named {@name}" }
 }
 
-// The first source with this set has it only in skipped objects, and `place` is the first of them.
+// The source that was named, or else the first with this set, has it only in skipped objects, and
+// `place` is the first of them.
 pub data DamagedSet { name: Text, place: Place }
 
 pub DamagedSet is Shown {
@@ -31,20 +32,24 @@ pub ExcludedSet is Shown {
   fn text(self) -> Text { "the policy excludes {@name}" }
 }
 
-// Builds the filter for an as-set or a route-set. An unknown, damaged or excluded set fails, since
-// an empty filter would drop all of the customer's routes. So does one that's over a cap, since
-// cutting it down would drop some.
+// Builds the filter for an as-set or a route-set, such as AS-CUST or RIPE::AS-CUST. An unknown,
+// unavailable, damaged or excluded set fails, since an empty filter would drop all of the
+// customer's routes. So does one that's over a cap, since cutting it down would drop some.
 pub fn Registry.expand(self, top_set: Str, policy: Policy = Policy.empty()) -> Expansion
-    fails UnknownSet | DamagedSet | ExcludedSet | OverCap uses nothing {
-  claim if policy.excludes(top_set.upper_ascii()) {
-    fails ExcludedSet { name: top_set.upper_ascii() }
-  } else if @damaged.get(top_set.upper_ascii()) is some(place) {
-    fails DamagedSet { name: top_set.upper_ascii(), place }
-  } else if not @has_set(top_set.upper_ascii()) {
-    fails UnknownSet { name: top_set.upper_ascii() }
+    fails UnknownSet | UnavailableSet | DamagedSet | ExcludedSet | OverCap uses nothing {
+  spec asked = top_set.upper_ascii()
+
+  claim if policy.excludes(plain_name(asked)) {
+    fails ExcludedSet { name: asked }
+  } else if @look_up(asked) is :damaged(place) {
+    fails DamagedSet { name: asked, place }
+  } else if @look_up(asked) is :unavailable(set) {
+    fails UnavailableSet(failure) and failure == set
+  } else if @look_up(asked) is :unknown {
+    fails UnknownSet { name: asked }
   } else {
     any sets: List<Text>, admitted: List<Prefix> {
-      @reaches_exactly(top_set.upper_ascii(), policy, sets)
+      @reaches_exactly(plain_name(asked), policy, sets)
         and @admits_exactly(sets, policy, admitted)
         and if policy.is_over_cap(admitted, :ipv4) or policy.is_over_cap(admitted, :ipv6) {
           fails OverCap(over) and policy.is_exceeded_as(admitted, over)
@@ -54,7 +59,7 @@ pub fn Registry.expand(self, top_set: Str, policy: Policy = Policy.empty()) -> E
     }
   }
 
-  claim if succeeds { @reaches_exactly(top_set.upper_ascii(), policy, result.sets) }
+  claim if succeeds { @reaches_exactly(plain_name(asked), policy, result.sets) }
   claim if succeeds {
     every prefix: Prefix {
       result.filter.permits(prefix) == @admits(result.sets, policy, prefix)
@@ -98,10 +103,16 @@ pub fn Registry.expand(self, top_set: Str, policy: Policy = Policy.empty()) -> E
   claim if succeeds { @reports_members(result.sets, policy, result.problems) }
   claim terminates
 
-  top = top_set.upper_ascii()
-  if policy.excludes(top) { fail ExcludedSet { name: top } }
-  if @damaged.get(top) is some(place) { fail DamagedSet { name: top, place } }
-  if not @has_set(top) { fail UnknownSet { name: top } }
+  written = top_set.upper_ascii()
+  top = plain_name(written)
+  if policy.excludes(top) { fail ExcludedSet { name: written } }
+  match @look_up(written) {
+    :damaged(place) => fail DamagedSet { name: written, place }
+    :unavailable(set) => fail set
+    :unknown => fail UnknownSet { name: written }
+    :found => {}
+  }
+
   sets = @sets_under(top, policy)
   (admitted, refused) = policy.judge(@routes_in(sets))
   policy.check_caps(admitted)

@@ -1,12 +1,12 @@
 // Combines several sources, and answers what each member of a set stands for.
 
-part combining, expansion, problems
+part combining, expansion, lookup, problems
 
 import graph
 import printf
 import ./entry { Entry }
 import ./filter { Filter }
-import ./member { Member }
+import ./member { Member, cut_source, plain_name }
 import ./policy { OverCap, Policy, Refusal, are_in_order, no_more_than_counted }
 import ./prefix { Family, Prefix }
 import ./route_index { RouteIndex }
@@ -17,12 +17,19 @@ pub type Registry {
   sets: Map<Text, List<Member>>,
   // The sets that their first source has only in a skipped object, and where that is.
   damaged: Map<Text, Place>,
+  // What each source has, with the most trusted first.
+  catalogs: List<Catalog>,
   origins: Map<u32, List<Prefix>>,
   routes: RouteIndex,
   // The objects that were left out as malformed or repeated.
   pub readonly skipped: List<Place>,
 }
   claim every name: Text { not (@sets.has(name) and @damaged.has(name)) }
+  claim every name: Text {
+    every i, catalog in @catalogs {
+      if catalog.sets.has(name) and is_first_with(@catalogs, i, name) { @sets.has(name) }
+    }
+  }
 
 fn Registry.has_set(self, name: Str) -> Bool {
   claim result == @sets.has(name)
