@@ -2,9 +2,9 @@
 
 part of registry
 
-// `sets` is the top set and those below it, nearest first. The filter is built whatever the
-// `problems`, so show them to someone who can get the sets mended. `refused` is the prefixes that
-// the policy kept out: IPv4 first, then by address, then shortest first.
+// `sets` is the plain names of the top set and those below it, nearest first. The filter is built
+// whatever the `problems`, so show them to someone who can get the sets mended. `refused` is the
+// prefixes that the policy kept out: IPv4 first, then by address, then shortest first.
 pub data Expansion {
   filter: Filter,
   sets: List<Text>,

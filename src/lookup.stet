@@ -49,6 +49,22 @@ fn Registry.look_up(self, written: Str) -> Lookup {
   if @has_set(written) { :found } else { :unknown }
 }
 
+// Returns the name to follow for a member, or none if its source rules that out. A plain name isn't
+// looked up here, so that following one costs nothing extra.
+fn Registry.name_to_follow(self, written: Str) -> Str? {
+  from written
+  claim every name: Text {
+    (result == name and @sets.has(name)) == @stands_for(written, name)
+  }
+
+  (source, name) = cut_source(written) else return written
+  if @look_up_in(source, name) is :found { name } else { none }
+}
+
+spec fn Registry.stands_for(self, written: Str, set: Str) -> Bool {
+  @look_up(written) is :found and plain_name(written) == set
+}
+
 // Naming a source doesn't get around the order of trust. If it did, anyone who can edit a set
 // could bring in a namesake of a more trusted source's set.
 fn Registry.look_up_in(self, source: Str, name: Str) -> Lookup {

@@ -6,11 +6,14 @@ part of registry
 pub data Listing { set: Text, member: Member }
 
 pub type Problem =
-  | cycle(List<Text>)  // These sets all reach each other, or this one set lists itself.
-  | missing(Listing)  // No source has the set, the AS number, or a route object in the range.
+  | cycle(List<Text>)     // These sets all reach each other, or this one set lists itself.
+  | missing(Listing)      // No source has the set, the AS number, or a route object in the range.
   | unsupported(Listing)  // The member is malformed, or isn't of a kind that the set may list.
-  | damaged(Listing, Place)  // The member's first source has it only in a skipped object.
+  // Its named source, or else its first, has it only in a skipped object.
+  | damaged(Listing, Place)
   | excluded(Listing)  // The policy names the member, which is a set.
+  // The member can't be taken from the source that it names.
+  | unavailable(Listing, UnavailableSet)
 
 pub Problem is Shown {
   fn text(self) -> Text {
@@ -21,6 +24,8 @@ pub Problem is Shown {
       :damaged(listing, place) =>
         "{listing.set} lists {listing.member}, which is damaged at {place}"
       :excluded(listing) => "{listing.set} lists {listing.member}, which the policy excludes"
+      :unavailable(listing, set) =>
+        "{listing.set} lists {listing.member}, which is unavailable, since {set.why()}"
       :unsupported(listing) => {
         // Anyone can register a set, so this text could be anything.
         member = printf.replace_control_chars("{listing.member}")
@@ -36,7 +41,9 @@ fn Registry.cycles(self, sets: [Text]) -> List<List<Text>> {
   for number, set in sets { numbers[set] = number }
   references = graph.Graph.of(sets, (edges, set) => {
     for member in @members(set) {
-      if member is :set(name) and numbers.get(name) is some(number) { edges.add(number) }
+      :set(written) = member else continue
+      name = @name_to_follow(written) else continue
+      if numbers.get(name) is some(number) { edges.add(number) }
     }
   })
 
@@ -57,7 +64,7 @@ fn Registry.is_missing(self, member: Member) -> Bool {
   }
 
   match member {
-    :set(name) => not @has_set(name) and not @damaged.has(name)
+    :set(written) => @look_up(written) is :unknown
     :origin(number) => not @origins.has(number)
     :routes(entry) => not @routes.has_match(entry)
     :unsupported(_) => false
@@ -86,16 +93,21 @@ fn Registry.problem_with(self, listing: Listing, policy: Policy) -> Problem? {
   }
 
   if listing.member is :unsupported(_) { return :unsupported(listing) }
-  if listing.member is :set(name) and policy.excludes(name) { return :excluded(listing) }
-  if listing.member is :set(name) and @damaged.get(name) is some(place) {
-    return :damaged(listing, place)
+  if listing.member is :set(written) {
+    if policy.excludes(plain_name(written)) { return :excluded(listing) }
+    return match @look_up(written) {
+      :damaged(place) => :damaged(listing, place)
+      :unavailable(set) => :unavailable(listing, set)
+      :unknown => :missing(listing)
+      :found => none
+    }
   }
 
   if @is_missing(listing.member) { :missing(listing) } else { none }
 }
 
 spec fn Registry.is_reported_as(self, listing: Listing, policy: Policy, problem: Problem) -> Bool {
-  is_excluded = listing.member is :set(name) and policy.excludes(name)
+  is_excluded = listing.member is :set(name) and policy.excludes(plain_name(name))
   match problem {
     :cycle(_) => false
     :excluded(it) => it == listing and is_excluded
@@ -104,32 +116,43 @@ spec fn Registry.is_reported_as(self, listing: Listing, policy: Policy, problem:
     :damaged(it, place) => it == listing
       and not is_excluded
       and listing.member is :set(name)
-      and @damaged.get(name) == place
+      and @look_up(name) == :damaged(place)
+    :unavailable(it, set) => it == listing
+      and not is_excluded
+      and listing.member is :set(name)
+      and @look_up(name) == :unavailable(set)
   }
 }
 
-// Whether `problems` has each member of `sets` that's missing, unsupported, damaged or
-// excluded, and no others. An excluded one isn't also missing or damaged.
+// Whether `problems` has each member of `sets` that's missing, unsupported, damaged,
+// unavailable or excluded, and no others. An excluded one isn't reported as anything else.
 spec fn Registry.reports_members(self, sets: [Text], policy: Policy, problems: [Problem]) -> Bool {
   every listing: Listing {
     is_listed = sets.has(listing.set) and @members(listing.set).has(listing.member)
-    is_excluded = listing.member is :set(name) and policy.excludes(name)
+    is_excluded = listing.member is :set(name) and policy.excludes(plain_name(name))
     problems.has(:excluded(listing)) == (is_listed and is_excluded)
       and problems.has(:missing(listing))
         == (is_listed and not is_excluded and @lacks(listing.member))
       and problems.has(:unsupported(listing)) == (is_listed and listing.member is :unsupported(_))
-      and every place: Place {
+      and (every place: Place {
         problems.has(:damaged(listing, place))
           == (is_listed
             and not is_excluded
             and listing.member is :set(name)
-            and @damaged.get(name) == place)
+            and @look_up(name) == :damaged(place))
+      })
+      and every set: UnavailableSet {
+        problems.has(:unavailable(listing, set))
+          == (is_listed
+            and not is_excluded
+            and listing.member is :set(name)
+            and @look_up(name) == :unavailable(set))
       }
   }
 }
 
 spec fn Registry.lacks(self, member: Member) -> Bool {
-  member is :set(name) and not @sets.has(name) and not @damaged.has(name)
+  member is :set(name) and not has_source(name) and not @sets.has(name) and not @damaged.has(name)
     or member is :origin(number) and not @origins.has(number)
     or member is :routes(_) and every route: Route { not @names(member, route) }
 }

@@ -6,7 +6,7 @@ import graph
 import printf
 import ./entry { Entry }
 import ./filter { Filter }
-import ./member { Member, cut_source, plain_name }
+import ./member { Member, cut_source, has_source, plain_name }
 import ./policy { OverCap, Policy, Refusal, are_in_order, no_more_than_counted }
 import ./prefix { Family, Prefix }
 import ./route_index { RouteIndex }
@@ -107,16 +107,21 @@ spec fn Registry.descends_from(self, top: Str, sets: [Text]) -> Bool {
 }
 
 spec fn Registry.lists(self, parent: Str, child: Str) -> Bool {
-  any member in @members(parent) { member is :set(name) and name == child }
+  any member in @members(parent) { member is :set(written) and @stands_for(written, child) }
 }
 
 spec fn Registry.has_member_sets_in(self, parent: Str, policy: Policy, sets: [Text]) -> Bool {
   every member in @members(parent) {
-    if member is :set(name) and @has_set(name) and not policy.excludes(name) { sets.has(name) }
+    if member is :set(written) and @enters(written, policy) { sets.has(plain_name(written)) }
   }
 }
 
-// Returns `top` and the sets below it, nearest first. It doesn't recurse, so any depth is fine.
+spec fn Registry.enters(self, written: Str, policy: Policy) -> Bool {
+  @look_up(written) is :found and not policy.excludes(plain_name(written))
+}
+
+// Returns the plain names of `top` and the sets below it, nearest first. It doesn't recurse, so any
+// depth is fine.
 fn Registry.sets_under(self, top: Str, policy: Policy) -> List<Text> {
   require @has_set(top), not policy.excludes(top)
   claim @reaches_exactly(top, policy, result)
@@ -140,10 +145,12 @@ fn Registry.sets_under(self, top: Str, policy: Policy) -> List<Text> {
       invariant every name: Text { seen.has(name) == found.has(name) }
       invariant every set in found { not policy.excludes(set) }
       invariant every passed in members[..at] {
-        if passed is :set(name) and @has_set(name) and not policy.excludes(name) { found.has(name) }
+        if passed is :set(written) and @enters(written, policy) { found.has(plain_name(written)) }
       }
 
-      if member is :set(name) and @has_set(name) and not policy.excludes(name) and seen.add(name) {
+      :set(written) = member else continue
+      name = @name_to_follow(written) else continue
+      if @has_set(name) and not policy.excludes(name) and seen.add(name) {
         prove @lists(found[done], name)
         found.push(name)
       }

@@ -204,6 +204,7 @@ fn summary(problem: prefixfilter.Problem) -> Text {
     :unsupported(it) => "{it.set} lists {it.member}".upper_ascii() + " unsupported"
     :damaged(it, place) => "{it.set} lists {it.member} damaged at {place}"
     :excluded(it) => "{it.set} lists {it.member} excluded"
+    :unavailable(it, set) => "{it.set} lists {it.member} unavailable: {set.reason}"
   }
 }
 

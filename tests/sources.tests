@@ -1,7 +1,7 @@
 // Expands sets whose names have a source in front, as PeeringDB writes them.
 
 import prefixfilter {
-  DamagedSet, ExcludedSet, Expansion, Filter, Mirror, Place, Policy, Prefix, Registry,
+  DamagedSet, ExcludedSet, Expansion, Filter, Listing, Mirror, Place, Policy, Prefix, Registry,
   UnavailableSet, UnknownSet,
 }
 
@@ -31,6 +31,8 @@ fn damage(source: Str, set: Str) -> Place {
 fn lets_in_just(expansion: Expansion, prefixes: Str) -> Bool {
   expansion.filter == Filter.of(prefixes.words().map(it => Prefix.parse(it) else panic("a typo")))
 }
+
+fn problems(expansion: Expansion) -> List<Text> { expansion.problems.map(problem => "{problem}") }
 
 // Returns the message that expanding the set fails with.
 fn refusal(registry: Registry, set: Str) -> Text? {
@@ -129,4 +131,82 @@ test "a source matches its folders in either case, and doesn't outrank itself" {
   registry = load(["RIPE", "RIPE", "ripe", "RADB"])
   expect lets_in_just(registry.expand("RIPE::AS-BOTH"), "192.0.2.0/24")
   expect lets_in_just(registry.expand("RIPE::AS-LOWER"), "203.0.113.0/24")
+}
+
+test "members may have a source in front, and the sets and their cycle have plain names" {
+  registry = load()
+  expansion = registry.expand("RIPE::AS-CUST")
+  expect lets_in_just(expansion, "192.0.2.0/24 198.51.100.0/24 2001:db8::/32")
+  expect expansion.sets == ["AS-CUST", "AS-DOWN"]
+  expect expansion.problems == [:cycle(["AS-CUST", "AS-DOWN"])]
+  expect registry.expand("RADB::AS-DOWN").filter == expansion.filter
+}
+
+test "an unavailable member adds nothing, and an as-set still can't list a route-set" {
+  expansion = load().expand("AS-MIX")
+  expect lets_in_just(expansion, "192.0.2.0/24") and expansion.sets == ["AS-MIX"]
+  expect expansion.problems[0] == :unavailable(
+    Listing { set: "AS-MIX", member: :set("RIPE::AS-DOWN") },
+    UnavailableSet { source: "RIPE", name: "AS-DOWN", reason: :absent },
+  )
+
+  expect problems(expansion) == [
+    "AS-MIX lists RIPE::AS-DOWN, which is unavailable, since RIPE has no set named AS-DOWN",
+    "AS-MIX lists ARIN::AS-BOTH, which is unavailable, since ARIN wasn't loaded",
+    "AS-MIX lists RADB::RS-NETS, which can't be expanded",
+  ]
+}
+
+test "a route-set may list a set with its source, beside an IPv6 prefix" {
+  expansion = load().expand("RADB::RS-NETS")
+  expect lets_in_just(expansion, "192.0.2.0/24 2001:db8::/32") and expansion.problems.is_empty()
+}
+
+test "a set's own members aren't tied to its source" {
+  Mirror.add_set("RADB", "AS-TOP", ["AS-BOTH"])
+  expect lets_in_just(load().expand("RADB::AS-TOP"), "192.0.2.0/24")
+}
+
+test "a member gets neither namesake if it names the less trusted one, nor a set of its whole text" {
+  Mirror.add_set("RIPE", "AS-TOP", ["RADB::AS-BOTH", "RIPE::AS-FAKE"])
+  expansion = load().expand("AS-TOP")
+  expect lets_in_just(expansion, "") and expansion.sets == ["AS-TOP"]
+  expect expansion.problems is [
+    :unavailable(_, UnavailableSet { reason: :outranked("RIPE"), .. }),
+    :unavailable(_, UnavailableSet { reason: :absent, .. }),
+  ]
+}
+
+test "an unavailable member is reported once for each set that lists it, and closes no cycle" {
+  Mirror.add_set("RIPE", "AS-TOP", ["ARIN::AS-TOP", "arin::as-top", "AS-SUB"])
+  Mirror.add_set("RIPE", "AS-SUB", ["ARIN::AS-TOP", "RIPE::AS-SUB"])
+  expect problems(load().expand("AS-TOP")) == [
+    "AS-SUB lists itself",
+    "AS-TOP lists ARIN::AS-TOP, which is unavailable, since ARIN wasn't loaded",
+    "AS-SUB lists ARIN::AS-TOP, which is unavailable, since ARIN wasn't loaded",
+  ]
+}
+
+test "a member that its source has only damaged is reported as it was listed" {
+  place = damage("RADB", "AS-BOTH2")
+  Mirror.add_set("RIPE", "AS-BOTH2", ["AS1"])
+  Mirror.add_set("RIPE", "AS-TOP", ["radb::as-both2"])
+  expansion = load().expand("AS-TOP")
+  expect lets_in_just(expansion, "")
+  expect problems(expansion) == ["AS-TOP lists RADB::AS-BOTH2, which is damaged at {place}"]
+}
+
+test "a member is excluded by its plain name" {
+  policy = Policy.new([each("AS-DOWN", "ARIN::AS-DOWN")])
+  expansion = load().expand("RIPE::AS-CUST", policy)
+  expect lets_in_just(expansion, "192.0.2.0/24")
+  expect problems(expansion) == ["AS-CUST lists RADB::AS-DOWN, which the policy excludes"]
+}
+
+test "an excluded member isn't also damaged or unavailable" {
+  _ = damage("RADB", "AS-HURT")
+  member = each("RADB", "RIPE", "ARIN") + "::AS-HURT"
+  Mirror.add_set("RIPE", "AS-TOP", [member])
+  expect problems(load().expand("AS-TOP", Policy.new(["AS-HURT"])))
+    == ["AS-TOP lists {member}, which the policy excludes"]
 }
