@@ -8,9 +8,16 @@ type AsNumber = Int where 0 <= it < 3
 // The blocks in 10.0.0.0/22, numbered as in a heap: 1 is the /22, 2 and 3 the /23s, and so on.
 type Block = Int where 1 <= it < 8
 
+// The source that's written in front of a set's name. Every set is in TWO.
+table Front | text: Str {
+  bare      | ""
+  right     | "TWO::"
+  wrong     | "ONE::"
+}
+
 type Fact =
   | route(Block, AsNumber)
-  | lists_set(SetNumber, SetNumber)
+  | lists_set(SetNumber, SetNumber, Front)
   | lists_as(SetNumber, AsNumber)
   | lists_block(SetNumber, Block)
   | lists_range(SetNumber, Block)
@@ -32,7 +39,8 @@ fn put_in_mirror(facts: [Fact]) {
     sets.add("\nroute-set: RS-{set}\n")
     for fact in facts {
       match fact {
-        :lists_set(owner, other) if owner == set => sets.add("members: RS-{other}\n")
+        :lists_set(owner, other, front) if owner == set =>
+          sets.add("members: {front.text}RS-{other}\n")
         :lists_as(owner, origin) if owner == set => sets.add("members: AS{origin}\n")
         :lists_block(owner, block) if owner == set => sets.add("members: {block_texts[block]}\n")
         :lists_range(owner, block) if owner == set => sets.add("members: {block_texts[block]}^+\n")
@@ -50,8 +58,10 @@ fn model_accepts(facts: [Fact], set: Int, block: Block, steps_left: Int) -> Bool
   is_registered = facts.any(fact => fact is :route(routed, _) and routed == block)
   facts.any(fact => match fact {
     :route(_, _) => false
-    :lists_set(owner, other) =>
-      owner == set and steps_left > 0 and model_accepts(facts, other, block, steps_left - 1)
+    :lists_set(owner, other, front) => owner == set
+      and front != :wrong
+      and steps_left > 0
+      and model_accepts(facts, other, block, steps_left - 1)
     :lists_as(owner, origin) => owner == set and facts.has(:route(block, origin))
     :lists_block(owner, listed) => owner == set and is_registered and listed == block
     :lists_range(owner, outer) =>
@@ -100,7 +110,9 @@ fn model_sets(facts: [Fact], limits: [Limit]) -> Set<Int> {
   sets.add(0)
   for _ in 0..3 {
     for fact in facts {
-      if fact is :lists_set(owner, other) and sets.has(owner) and not limits.has(:set(other)) {
+      if fact is :lists_set(owner, other, :bare | :right)
+          and sets.has(owner)
+          and not limits.has(:set(other)) {
         sets.add(other)
       }
     }
@@ -117,7 +129,7 @@ fn named_origins(facts: [Fact], sets: Set<Int>, block: Block) -> List<AsNumber> 
       :lists_as(owner, listed) => sets.has(owner) and listed == origin
       :lists_block(owner, listed) => sets.has(owner) and listed == block
       :lists_range(owner, outer) => sets.has(owner) and [block, block / 2, block / 4].has(outer)
-      :route(_, _) | :lists_set(_, _) => false
+      :route(_, _) | :lists_set(_, _, _) => false
     })
   )
 }

@@ -13,7 +13,10 @@ const as_names: List<Text> = ["AS1", "AS65537", "AS4200000000"]
 const blocks: List<Text> = ["10.0.0.0/24", "10.0.1.0/24", "2001:db8::/32"]
 const set_names: List<Text> = ["RS-TOP", "AS-A", "AS1:AS-B"]
 
-type Item = set(Trio) | origin(Trio) | block(Trio) | absent_set
+// The source S3 is never loaded.
+type SourceNumber = Int where 0 <= it < 4
+
+type Item = set(Trio) | sourced(SourceNumber, Trio) | origin(Trio) | block(Trio) | absent_set
 
 type Damage =
   | after_a_person
@@ -36,10 +39,15 @@ data Placed { source: Trio, file: Trio, body: Body }
 fn Item.written(self) -> Text {
   match self {
     :set(set) => set_names[set]
+    :sourced(source, set) => "S{source}::{set_names[set]}"
     :origin(origin) => as_names[origin]
     :block(block) => blocks[block]
     :absent_set => "AS-GONE"
   }
+}
+
+fn Item.plain(self) -> Item {
+  if self is :sourced(_, set) { :set(set) } else { self }
 }
 
 fn class_of(set: Trio) -> Str {
@@ -129,13 +137,36 @@ fn members_of(objects: [Placed], set: Int) -> List<Item>? {
   Set.of(members).keys()
 }
 
-fn damaged_at(objects: [Placed], skipped: [Skipped], set: Int) -> Text? {
-  if members_of(objects, set) is not none { return none }
-  skipped.first_where(it => it.object.body.damages(set))?.place
+fn damaged_at(objects: [Placed], skipped: [Skipped], item: Item) -> Text? {
+  :set(set) = item.plain() else return none
+  if members_of(objects.filter(it => may_come_from(item, it.source)), set) is not none {
+    return none
+  }
+
+  skipped.first_where(
+    it => may_come_from(item, it.object.source) and it.object.body.damages(set)
+  )?.place
+}
+
+fn may_come_from(item: Item, source: Int) -> Bool {
+  item is not :sourced(_, _) or item is :sourced(named, _) and named == source
+}
+
+// Returns why the item isn't the set that its plain name is, if it has a source.
+fn why_unavailable(objects: [Placed], item: Item) -> prefixfilter.Unavailability? {
+  :sourced(source, set) = item else return none
+  if source == 3 { return :not_loaded }
+  holders = objects.filter(it => it.body.defines(set) or it.body.damages(set)).map(it => it.source)
+  if not holders.any(it => it == source) { return :absent }
+  if holders[0] < source { :outranked("S{holders[0]}") } else { none }
+}
+
+fn excludes(policy: [Item], item: Item) -> Bool {
+  item.plain() is :set(_) | :absent_set and policy.any(entry => entry.plain() == item.plain())
 }
 
 fn is_allowed(set: Int, item: Item) -> Bool {
-  set == 0 or item is not :block(_) and item != :set(0)
+  set == 0 or item is not :block(_) and item.plain() != :set(0)
 }
 
 // Whether one set leads to another that exists, in at least one step and at most `steps`, without
@@ -145,8 +176,9 @@ fn reaches(objects: [Placed], policy: [Item], from: Int, to: Int, steps: Int = 3
     and members_of(objects, to) is not none
     and (members_of(objects, from) else []).any(item => {
       is_allowed(from, item)
-        and not policy.has(item)
-        and item is :set(next)
+        and not excludes(policy, item)
+        and why_unavailable(objects, item) is none
+        and item.plain() is :set(next)
         and (next == to or reaches(objects, policy, next, to, steps - 1))
     })
 }
@@ -165,7 +197,7 @@ fn exists(objects: [Placed], item: Item) -> Bool {
   objects.any(it => match it.body {
     :route(block, origin, _) => item == :origin(origin) or item == :block(block)
     :aut_num(origin, _) => item == :origin(origin)
-    :set(set, _, _) => item == :set(set)
+    :set(set, _, _) => item.plain() == :set(set)
     :damaged_set(_, _) | :malformed => false
   })
 }
@@ -184,10 +216,12 @@ fn problems_in(objects: [Placed], policy: [Item], skipped: [Skipped], sets: [Int
       listing = "{set_names[set]} lists {item.written()}"
       if not is_allowed(set, item) {
         problems.push("{listing.upper_ascii()} unsupported")
-      } else if item is :set(_) | :absent_set and policy.has(item) {
+      } else if excludes(policy, item) {
         problems.push("{listing} excluded")
-      } else if item is :set(member) and damaged_at(objects, skipped, member) is some(place) {
+      } else if damaged_at(objects, skipped, item) is some(place) {
         problems.push("{listing} damaged at {place}")
+      } else if why_unavailable(objects, item) is some(reason) {
+        problems.push("{listing} unavailable: {reason}")
       } else if not exists(objects, item) {
         problems.push("{listing.upper_ascii()} missing")
       }
@@ -221,6 +255,17 @@ test "a scattered mirror gives the model's filters, problems and skipped objects
   compare_expansions(registry, objects, skipped, policy: entries)
 }
 
+// Returns each set, with each way to write it.
+fn top_sets() -> List<(Int, Item)> {
+  var tops = List<(Int, Item)>()
+  for set in 0..3 {
+    tops.push((set, :set(set)))
+    for source in 0..4 { tops.push((set, :sourced(source, set))) }
+  }
+
+  tops
+}
+
 fn compare_expansions(
   registry: prefixfilter.Registry,
   objects: [Placed],
@@ -230,27 +275,33 @@ fn compare_expansions(
   written = policy.map(item => item.written().lower_ascii())
   parsed = Policy.new(written.map(entry => entry[..]))
   all: List<Int> = [0, 1, 2]
-  for top in all {
-    if policy.has(:set(top)) {
-      expect registry.expand(set_names[top], parsed) fails prefixfilter.ExcludedSet { .. }
+  for (top, asked) in top_sets() {
+    name = asked.written()
+    if excludes(policy, asked) {
+      expect registry.expand(name, parsed) fails prefixfilter.ExcludedSet { .. }
       continue
     }
 
-    if damaged_at(objects, skipped, top) is some(place) {
-      _ = registry.expand(set_names[top], parsed) catch prefixfilter.DamagedSet(e) {
-        expect "{e}" == "{set_names[top]} is damaged at {place}"
+    if damaged_at(objects, skipped, asked) is some(place) {
+      _ = registry.expand(name, parsed) catch prefixfilter.DamagedSet(e) {
+        expect "{e}" == "{name} is damaged at {place}"
         continue
       }
 
       panic("a damaged set was expanded")
     }
 
-    if members_of(objects, top) is none {
-      expect registry.expand(set_names[top], parsed) fails prefixfilter.UnknownSet { .. }
+    if why_unavailable(objects, asked) is some(reason) {
+      expect registry.expand(name, parsed) fails prefixfilter.UnavailableSet { reason, .. }
       continue
     }
 
-    expansion = registry.expand(set_names[top], parsed)
+    if members_of(objects, top) is none {
+      expect registry.expand(name, parsed) fails prefixfilter.UnknownSet { .. }
+      continue
+    }
+
+    expansion = registry.expand(name, parsed)
     sets = all.filter(set => set == top or reaches(objects, policy, top, set))
     expect expansion.sets.sorted() == sets.map(set => set_names[set]).sorted()
     expect expansion.problems.map(summary).sorted()
