@@ -143,14 +143,16 @@ fn add_sets(edit sets: Map<Text, List<Member>>, edit damaged: Map<Text, Place>, 
     }
   }
 
-  own = source.sets()
-  for name, members in own {
+  // Each list of members is moved out, since copying them all would slow the load.
+  var unplaced = source.sets()
+  spec own = unplaced
+  for name, edit members in unplaced {
     invariant every other: Text {
       is_new = not _rest.has(other) and not (old sets).has(other) and not damaged.has(other)
       sets.get(other) == if is_new { own.get(other) } else { (old sets).get(other) }
     }
 
-    if not sets.has(name) and not damaged.has(name) { sets[name] = members }
+    if not sets.has(name) and not damaged.has(name) { sets[name] = replace(edit members, []) }
   }
 
   for name, place in source.skipped_sets {

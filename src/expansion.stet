@@ -148,17 +148,21 @@ spec fn Registry.registers(self, sets: [Text], route: Route) -> Bool {
   }
 }
 
-// Large sets list the same AS or range many times over, so each is looked up only once.
+// Large sets list the same AS or range many times over, so each is looked up only once. A member
+// that's a set names no route itself.
 fn Registry.routes_in(self, sets: [Text]) -> List<Route> {
   claim every route: Route { result.has(route) == @registers(sets, route) }
 
   var listed = Set<Member>()
   for at, set in sets {
     invariant every member: Member {
-      listed.has(member) == any earlier in sets[..at] { @members(earlier).has(member) }
+      listed.has(member)
+        == (member is not :set(_) and any earlier in sets[..at] { @members(earlier).has(member) })
     }
 
-    listed.extend(@members(set))
+    for member in @members(set) {
+      if member is not :set(_) { listed.add(member) }
+    }
   }
 
   @routes_of(listed.keys())

@@ -205,7 +205,10 @@ spec fn SetObject.trusts(self, applicant: Applicant) -> Bool {
 pub fn Source.set_names(self) -> Set<Text> {
   claim every name: Text { result.has(name) == @has_set(name) }
 
-  Set.of(@set_objects.keys())
+  var names = Set<Text>()
+  names.reserve(@set_objects.size)
+  for name, _ in @set_objects { names.add(name) }
+  names
 }
 
 // Returns each set's members, once each: those that it lists, and the applicants that it admits.
