@@ -17,6 +17,17 @@ fn sets() -> Text {
   dump
 }
 
+// These form such a cycle too, by names with a source. Each also lists a namesake of one of BIG's.
+fn less_trusted_sets() -> Text {
+  var dump = ""
+  for number in 0..as_count {
+    dump.add("as-set: AS-{number}\n\nas-set: AS-VIA-{number}\nmembers: AS{number}, ")
+    dump.add("LESS::AS-VIA-{(number + 1) % as_count}, LESS::AS-{number}\n\n")
+  }
+
+  dump
+}
+
 // The IPv4 routes fill 16.0.0.0/4, and the IPv6 ones have gaps, so that none of them merge.
 fn routes() -> Text {
   var dump = ""
@@ -38,6 +49,13 @@ fn check(holds: Bool, what: Str) {
 fn check_filter(expansion: Expansion) {
   check(expansion.filter.ipv4.map(entry => "{entry}") == ["16.0.0.0/4^24-24"], "the IPv4 list")
   check(expansion.filter.ipv6.size == as_count * routes_per_as, "the IPv6 list")
+}
+
+fn check_sources(expansion: Expansion) {
+  check_filter(expansion)
+  check(expansion.sets.size == as_count, "the sets with a source")
+  check(expansion.problems is [:cycle(cycle), ..] and cycle == expansion.sets, "their cycle")
+  check(expansion.problems.count(it => it is :unavailable(_, _)) == as_count, "the namesakes")
 }
 
 const barred_count = 4096
@@ -68,7 +86,9 @@ fn load(folder: Path) -> Registry {
   io.make_folders("{folder}/BIG")
   io.save("{folder}/BIG/sets.db", sets(), durable: false)
   io.save("{folder}/BIG/routes.db", routes(), durable: false)
-  with Mirror = MirrorFolder.new(grants.readable(folder)) { prefixfilter.load(["BIG"]) }
+  io.make_folders("{folder}/LESS")
+  io.save("{folder}/LESS/sets.db", less_trusted_sets(), durable: false)
+  with Mirror = MirrorFolder.new(grants.readable(folder)) { prefixfilter.load(["BIG", "LESS"]) }
 }
 
 fn main() {
@@ -76,6 +96,7 @@ fn main() {
     registry = load(folder)
     check(registry.skipped.is_empty(), "the skipped objects")
     check_filter(registry.expand("RS-ALL"))
+    check_sources(registry.expand("less::as-via-0"))
 
     policy = long_policy()
     check_refusals(registry.expand("RS-ALL", policy))
