@@ -10,6 +10,8 @@ pub fn combine(take sources: List<Source>) -> Registry {
     trust_is_heeded(result, sources)
   }
 
+  claim keeps_to_sources(result, sources) by { sources_are_kept_to(result, sources) }
+
   var sets = Map<Text, List<Member>>(), damaged = Map<Text, Place>()
   var catalogs = List<Catalog>()
   var origins = Map<u32, List<Prefix>>(), routes = List<Route>(), skipped = List<Place>()
@@ -108,6 +110,43 @@ proof fn trust_is_heeded(registry: Registry, sources: [Source]) {
     every name: Text { sources[i].knows_set(name) == sources[i].mentions_set(name) }
   } by {
     no_set_is_overlooked(sources[i])
+  }
+}
+
+// Whether a name with a source only ever finds a set that a source of that name has, with just the
+// members that it has there.
+pub spec fn keeps_to_sources(registry: Registry, sources: [Source]) -> Bool {
+  every written: Text {
+    if cut_source(written) is some((named, name)) and registry.look_up(written) is :found {
+      any source in sources {
+        source.name.upper_ascii() == named and source.has_set(name) and every member: Member {
+          registry.members(name).has(member) == source.has_member(name, member)
+        }
+      }
+    }
+  }
+}
+
+proof fn sources_are_kept_to(registry: Registry, sources: [Source]) {
+  require is_made_of(registry, sources)
+  claim keeps_to_sources(registry, sources)
+
+  prove every name: Text {
+    every i in 0..sources.size {
+      if registry.catalogs[i].sets.has(name) and is_first_with(registry.catalogs, i, name) {
+        is_as_in(sources[i], name, registry.sets.get(name), registry.damaged.get(name))
+      }
+    }
+  }
+
+  prove every named: Text, name: Text {
+    if registry.look_up_in(named, name) is :found {
+      any source in sources {
+        source.name.upper_ascii() == named and source.has_set(name) and every member: Member {
+          registry.members(name).has(member) == source.has_member(name, member)
+        }
+      }
+    }
   }
 }
 

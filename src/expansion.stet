@@ -66,6 +66,12 @@ pub fn Registry.expand(self, top_set: Str, policy: Policy = Policy.empty()) -> E
     }
   }
 
+  // No way of writing a name lets in an excluded set, or one that's registered with a source in
+  // its name.
+  claim if succeeds {
+    every set in result.sets { not policy.excludes(plain_name(set)) and not has_source(set) }
+  }
+
   // Each prefix that the sets name is either let in or listed as refused, and never both.
   claim if succeeds {
     every prefix: Prefix {

@@ -87,8 +87,15 @@ pub fn cut_source(text: Str) -> (Str, Str)? {
 
 pub fn plain_name(text: Str) -> Str {
   claim result.bytes == without_source(text)
+  claim not has_source(result) by { a_source_needs_two_colons(result) }
 
   if cut_source(text) is some((_, name)) { name } else { text }
+}
+
+proof fn a_source_needs_two_colons(text: [u8]) {
+  claim if has_source(text) { text.contains("::") }
+
+  prove if has_source(text) { appears_at(text, "::", text.find_or_end(':')) }
 }
 
 // Whether the text is AS and then this number, in decimal.

@@ -44,12 +44,14 @@ pub fn load(sources: [Str]) -> Registry fails LoadError uses Mirror {
   }
 
   // The registry is made of every dump of every source, in the caller's order. However a set is
-  // damaged, one from a less trusted source never takes its place.
+  // damaged, one from a less trusted source never takes its place, and a name with a source never
+  // gets another source's set.
   claim if succeeds {
     any loaded: List<Source> {
       are_loaded(sources, loaded)
         and registry.is_made_of(result, loaded)
         and registry.heeds_trust(result, loaded)
+        and registry.keeps_to_sources(result, loaded)
     }
   }
 
