@@ -71,9 +71,9 @@
 - A policy's entry is written like one member of a route-set, in either case, with no spaces around
   it. The first that isn't a set's name, an AS number, a prefix or a range fails the policy, and is
   named as it was given. Entries may repeat, overlap or match nothing.
-- An excluded set is reported once for each set that went in and lists it, and not also as missing or
-  damaged. A route-set that an as-set lists is reported only as one that can't be expanded. Expanding
-  an excluded top set fails as excluded, even if it's unknown or damaged too.
+- An excluded set is reported once for each set that went in and lists it, and not also as missing,
+  damaged or unavailable. A route-set that an as-set lists is reported only as one that can't be
+  expanded. Expanding an excluded top set fails as excluded, whatever else is wrong with it.
 - A listed AS number names its own route objects, and a listed prefix or range names those of any
   origin. A route that joins a set by `member-of` counts as if the set listed its prefix.
 - A member isn't missing just because its routes are refused.

@@ -2,7 +2,8 @@
 
 A Stet package that builds a customer's IPv4 and IPv6 prefix filter from a local mirror of a routing
 registry. It follows their as-set or route-set down to the route objects, merges neighboring prefixes
-into entries with length ranges, and reports cycles and missing or damaged members. A
+into entries with length ranges, and reports cycles and missing or damaged members. A set's name
+may have [its source in front](#a-source-in-front), as in `RIPE::AS-EXAMPLE`, and a
 [policy](#a-policy) of yours can limit what gets in.
 
 ## Using it
@@ -20,7 +21,7 @@ fn main() {
   registry = with Mirror = mirror { prefixfilter.load(["RIPE", "RADB"]) }
   for place in registry.skipped { Console.print("skipped the object at {place}") }
 
-  expansion = registry.expand("AS-EXAMPLE")
+  expansion = registry.expand("RIPE::AS-EXAMPLE")  // Or just "AS-EXAMPLE".
   for problem in expansion.problems { Console.print("{problem}") }
 
   file = OutputFile.new(grants.writable("filters", new_files: :default), "example.conf")
@@ -50,12 +51,31 @@ demo/main.stet does the same from a command line:
 | Call | What it does |
 |-|-|
 | `load(sources)` | Reads those sources through the `Mirror` port. It fails if any of their files can't be read, isn't RPSL, stops in the middle of a line or has no sign of registry data. Malformed objects are left out, and listed in `skipped`. |
-| `registry.expand(set, policy)` | Returns the `filter`, the `sets` that went into it, their `problems`, and the prefixes that the policy `refused`. The policy is optional. It fails only with `UnknownSet`, if there's no such set, or `DamagedSet`, and under a policy with `ExcludedSet` or `OverCap`. |
+| `registry.expand(set, policy)` | Returns the `filter`, the `sets` that went into it, their `problems`, and the prefixes that the policy `refused`. The policy is optional. It fails only with `UnknownSet`, if there's no such set, `UnavailableSet` or `DamagedSet`, and under a policy with `ExcludedSet` or `OverCap`. |
 | `Policy.new(entries, ipv4_cap, ipv6_cap)` | Makes a policy, with optional caps. It fails with `BadPolicyEntry`, which names the first bad entry. |
 | `write(filter, list_name)` | Saves `filter.commands(list_name)` through the `Output` port. `OutputFile` does that atomically, by way of a hidden file beside the chosen one. |
 | `filter.ipv4`, `filter.ipv6` | The entries, each with a `prefix`, a `min_length` and a `max_length`, for writing another router's syntax. |
 | `filter.permits(prefix)` | Says whether a route would get in. `Prefix.parse` makes a prefix. |
 | `Filter.of(prefixes)` | Aggregates prefixes of your own. The list is exact, but not always the shortest possible. |
+
+## A source in front
+PeeringDB writes a set as `RIPE::AS-EXAMPLE`, which means RIPE's set of that name. Pass it as it's
+written, in either case, since without its source you might get another registry's set. Members may
+be written that way too. Only that one name is tied to the source, and the set's own members and
+route objects are found as usual. An expansion's `sets` and cycles give plain names.
+
+If the set can't be taken from that source, no other takes its place. Expanding it fails with
+`UnavailableSet`, which has the `source`, the `name` and a `reason`. As a member it adds nothing, and
+the set that lists it gets an `:unavailable` problem with the same details.
+
+| Reason | Message |
+|-|-|
+| `:not_loaded` | ARIN::AS-X is unavailable, since ARIN wasn't loaded |
+| `:absent` | RADB::AS-X is unavailable, since RADB has no set named AS-X |
+| `:outranked(source)` | RADB::AS-X is unavailable, since RIPE is more trusted and also has a set named AS-X |
+
+So naming a source doesn't get around the order of trust that you gave `load`. If the source has the
+set only in a skipped object, it's [damaged](#the-mirror).
 
 ## A policy
 Anyone can register anything, so expand a customer's set under a policy. Import `Policy` too, and
@@ -72,7 +92,7 @@ policy = Policy.new(
   ipv6_cap: 200,
 )
 
-expansion = registry.expand("AS-EXAMPLE", policy)
+expansion = registry.expand("RIPE::AS-EXAMPLE", policy)
 for refusal in expansion.refused { Console.print("{refusal}") }
 ```
 
@@ -87,7 +107,7 @@ a route-set's members, in either case.
 
 | In a policy | What it does |
 |-|-|
-| A set, such as `AS-UPSTREAM` | Excludes it. It isn't followed, and a set that lists it gets an `:excluded` problem. Expanding it fails with `ExcludedSet`. |
+| A set, such as `AS-UPSTREAM` | Excludes it. It isn't followed, and a set that lists it gets an `:excluded` problem. Expanding it fails with `ExcludedSet`. A source in front makes no difference, either here or where the set is listed. |
 | An AS number, such as `AS64511` | Bars the route objects with that origin. |
 | A range, such as `10.0.0.0/8^+` | Bars the route objects that it matches. A bare prefix matches only itself. |
 | A cap | Limits how many prefixes of the family get in, counted before merging. Over it, expansion fails with `OverCap`, which has the `family`, the `count` and the `cap`, so you keep the old filter. |
@@ -120,6 +140,8 @@ and 65,000 sets takes about 4 seconds and 400 MB.
 - Only a prefix or a range in a policy keeps addresses out for certain. What an excluded set lists
   still counts if it's reached another way, and a barred AS's prefix still gets in by a route object
   with another origin. A range doesn't bar the blocks around it, so `10.0.0.0/8^+` leaves `10.0.0.0/7`.
+- A customer's `RADB::AS-X` is unavailable if a more trusted source has an AS-X, even an unrelated
+  one. To build their filter, load a registry with RADB first, which then decides all their names.
 - A policy's entry that matches nothing isn't reported, so a misspelled set's name excludes nothing.
 - A name with a range operator, such as `AS64500^+`, is reported and adds nothing, not even that
   name's own routes.
@@ -159,24 +181,29 @@ From the mirror to the registry:
   attribute, and never from a later one. If it's well-formed there, its members are exactly those
   that it lists, and those that it admits by `member-of` from that source. If not, it's damaged, at
   the first skipped object there that names it.
+- A name with a source never finds another source's set. It finds that source's exactly when it's
+  well-formed there and no more trusted source has the name. If it's only damaged there, it's damaged
+  at that source's place, and otherwise it's unavailable, for the reason in the table above.
 - `skipped` has the place of each malformed route object, aut-num or set, each object of no known
   class or of two, and each set that its source already had, and no others.
 
 From the registry to the filter:
-- A policy has just the entries and caps that you gave it, with its ranges in your order. It fails
-  exactly when an entry is bad, and names the first.
-- Expansion fails exactly when the top set is excluded, unknown or damaged, or a family is over its
-  cap. It says which, and gives a damaged set's place, or the family (IPv4 first), count and cap.
-- Expansion always ends, and visits exactly the undamaged sets that the top set reaches without
-  entering an excluded one, once each.
+- A policy has just the entries and caps that you gave it, with its sets by their plain names and its
+  ranges in your order. It fails exactly when an entry is bad, and names the first.
+- Expansion fails exactly when the top set is excluded, unknown, unavailable or damaged, or a family
+  is over its cap. It says which, and gives an unavailable set's reason, a damaged set's place, or the
+  family (IPv4 first), count and cap.
+- Expansion always ends, and visits exactly the sets that the top set reaches without entering an
+  excluded, damaged or unavailable one, once each. An excluded set stays out however its name is
+  written, and so does a set that's registered under a name with a source.
 - The filter, length ranges included, permits exactly the prefixes for which those sets name a route
   object that isn't barred. So it's never cut down to fit a cap, and it never permits more prefixes
   than the cap. `Filter.of` permits exactly the prefixes that it's given.
 - `refused` has exactly the other prefixes that they name, once each and in order. Each reason is the
   policy's first range that matches, or else the lowest origin of the named route objects.
 - Each entry's range lies between its prefix length and its family's maximum.
-- Every missing, unsupported, damaged or excluded member of those sets is reported as such, a damaged
-  one with its place, and no other member is. An excluded one isn't also missing or damaged.
+- Every missing, unsupported, damaged, unavailable or excluded member of those sets is reported as
+  such, with any place or reason, and no other member is. An excluded one is reported only as that.
 
 From the filter to the file:
 - The commands clear each family's list, and then permit each entry's own prefix and range, or deny
@@ -194,8 +221,9 @@ On disk:
 
 ## Where the proofs stop
 - "RPSL" and "well-formed" mean what src/rpsl_grammar.stet and src/objects.stet say, along with the
-  `spells_` definitions and the list of classes that they use. Nothing proves that those match the
-  RFCs, and no real registry's dump has been tried.
+  `spells_` definitions and the list of classes that they use. `has_source` in src/member.stet says
+  which names have a source. Nothing proves that those match the RFCs, and no real registry's dump
+  has been tried.
 - They take the mirror's answers as given. A dump that was cut between lines, or a wrong file that
   happens to be RPSL, isn't noticed.
 - They rely on Stet's own libraries, for addresses, sorting and files. A `Mirror` or an `Output` of
@@ -206,13 +234,15 @@ On disk:
 ## What's only tested
 - That the definitions above say what was meant, by examples and by two slow models that go from
   dumps' text to filters. One also checks the problems, damaged sets and `skipped`, and the other
-  the reasons and caps. Both run with and without a policy.
+  the reasons and caps. Both run with and without a policy, and with sources in names.
 - Which sets are reported as a cycle, against a plain search. No claim says that any are.
 - That a dump with a cut line, other line ends, or a lost or added blank line lets no stranger in,
   and either gives the same filter, fails, or has something in `skipped`. Blank lines are tried with
   a stranger's sets in a second source, and the rest with one source.
 - That long lists and overlapping ranges take memory in step with their size.
 - That a policy of 10,000 entries copes with two million routes. Its times were measured by hand.
+- That plain names are as fast as they were before a source could be written. That was only measured
+  by hand.
 - That each problem is reported only once, the order of `skipped`, which error a failed load gives,
   and the wording of messages.
 - That neighbors do get merged, and that no two entries overlap.
