@@ -170,22 +170,24 @@ test "the customer's route gets in" with prefixfilter {
 From the mirror to the registry:
 - `load` asks only for the sources that you named. It reads every file that's listed for them, apart
   from hidden ones and serial numbers.
-- It succeeds exactly when there's a source, each has a plain folder name and a dump, and every dump
-  can be read, is RPSL, has a sign of registry data, and ends with a line break or with `EOF`
-  after one.
-- Every object in every dump is read, with all of its lines. Prefixes, ranges, AS numbers and set
-  names mean what they spell, and no valid prefix is refused.
+- It succeeds exactly when you name at least one source, each is a single folder with a dump in it,
+  and every dump is good. A good dump can be read, is laid out as RPSL, has a sign of registry data,
+  and ends with a line break or the line `EOF`.
+- Every object in every dump is read, up to the blank line or `EOF` that ends it. Prefixes, ranges, AS
+  numbers and set names mean what they spell, and no valid prefix is taken for malformed.
 - An AS has exactly the prefixes of the well-formed route objects that name it as their origin, in
   any of the sources.
 - A set comes from the first source whose dumps have its name in an `as-set` or `route-set`
-  attribute, and never from a later one. If it's well-formed there, its members are exactly those
-  that it lists, and those that it admits by `member-of` from that source. If not, it's damaged, at
-  the first skipped object there that names it.
+  attribute, and never from a later one. If it isn't well-formed there, it's damaged, at the first
+  skipped object there that names it.
+- A set's members are exactly those that it lists, and those that it admits by `member-of` from its
+  own source. If that source has the set twice, the first well-formed one counts, with the dumps in
+  order of name.
 - A name with a source never finds another source's set. It finds that source's exactly when it's
   well-formed there and no more trusted source has the name. If it's only damaged there, it's damaged
   at that source's place, and otherwise it's unavailable, for the reason in the table above.
-- `skipped` has the place of each malformed route object, aut-num or set, each object of no known
-  class or of two, and each set that its source already had, and no others.
+- `skipped` has the places of exactly these objects: malformed route objects, aut-nums and sets,
+  objects of no known class or of two, and sets that their source already had.
 
 From the registry to the filter:
 - A policy has just the entries and caps that you gave it, with its sets by their plain names and its
@@ -193,17 +195,20 @@ From the registry to the filter:
 - Expansion fails exactly when the top set is excluded, unknown, unavailable or damaged, or a family
   is over its cap. It says which, and gives an unavailable set's reason, a damaged set's place, or the
   family (IPv4 first), count and cap.
+- An excluded set is never followed, whatever case or source its name is written with. What it lists
+  can still get in [another way](#limits).
+- A set that's registered under a whole text such as `RIPE::AS-X` is never used.
 - Expansion always ends, and visits exactly the sets that the top set reaches without entering an
-  excluded, damaged or unavailable one, once each. An excluded set stays out however its name is
-  written, and so does a set that's registered under a name with a source.
+  excluded, damaged or unavailable one, once each.
 - The filter, length ranges included, permits exactly the prefixes for which those sets name a route
   object that isn't barred. So it's never cut down to fit a cap, and it never permits more prefixes
   than the cap. `Filter.of` permits exactly the prefixes that it's given.
 - `refused` has exactly the other prefixes that they name, once each and in order. Each reason is the
   policy's first range that matches, or else the lowest origin of the named route objects.
 - Each entry's range lies between its prefix length and its family's maximum.
-- Every missing, unsupported, damaged, unavailable or excluded member of those sets is reported as
-  such, with any place or reason, and no other member is. An excluded one is reported only as that.
+- A member of those sets is reported exactly when it's missing, damaged, unavailable or excluded, or
+  can't be expanded. The problem says which, with any place or reason. An excluded member is reported
+  only as that. Reporting cycles is only tested.
 
 From the filter to the file:
 - The commands clear each family's list, and then permit each entry's own prefix and range, or deny
@@ -215,7 +220,7 @@ From the filter to the file:
 On disk:
 - `MirrorFolder` does nothing with files but list a source's folder, look up the names in it, and
   read the file that's asked for. It leaves out only subfolders, and passes on each file's bytes as
-  they were read. It fails only if the disk does.
+  they were read. It fails only if one of those steps does.
 - `OutputFile` does nothing with files but save the text under the name that you gave it, and says
   that it's saved exactly when that succeeded.
 
@@ -224,8 +229,10 @@ On disk:
   `spells_` definitions and the list of classes that they use. `has_source` in src/member.stet says
   which names have a source. Nothing proves that those match the RFCs, and no real registry's dump
   has been tried.
-- They take the mirror's answers as given. A dump that was cut between lines, or a wrong file that
-  happens to be RPSL, isn't noticed.
+- They're about the bytes that were read, and not what the registry published. A dump can still load
+  if it was cut between lines, switches to CR line ends partway, has a block overwritten with zero
+  bytes, or is only an error message that starts with `%`. Routes can then be lost and a stranger's
+  get in, with no warning.
 - They rely on Stet's own libraries, for addresses, sorting and files. A `Mirror` or an `Output` of
   your own isn't covered.
 - They're about calls that return. Only expansion and `Filter.of` are proved to end, and nothing is
@@ -235,10 +242,10 @@ On disk:
 - That the definitions above say what was meant, by examples and by two slow models that go from
   dumps' text to filters. One also checks the problems, damaged sets and `skipped`, and the other
   the reasons and caps. Both run with and without a policy, and with sources in names.
-- Which sets are reported as a cycle, against a plain search. No claim says that any are.
-- That a dump with a cut line, other line ends, or a lost or added blank line lets no stranger in,
-  and either gives the same filter, fails, or has something in `skipped`. Blank lines are tried with
-  a stranger's sets in a second source, and the rest with one source.
+- That every cycle is reported, with just its own sets.
+- That some kinds of damage let no stranger in, and either give the same filter, fail the load, or
+  show in `skipped`. Those are a cut in the middle of a line, other line ends throughout a dump, and a
+  lost or added blank line. Only the blank lines are tried with a stranger's sets in a second source.
 - That long lists and overlapping ranges take memory in step with their size.
 - That a policy of 10,000 entries copes with two million routes. Its times were measured by hand.
 - That plain names are as fast as they were before a source could be written. That was only measured
