@@ -59,3 +59,57 @@ These are as you settled them in earlier tickets:
 - `0.0.0.0/0^+` gets every IPv4 route that isn't barred. A barred AS's prefix gets in by another
   origin, and an excluded set's AS gets in if it's listed directly.
 - `AS1^+`, and a listed prefix with no route object, are reported and add nothing.
+
+## 2027-01-07, at ee51db9
+This second review looked where the first didn't. The code is the same, so its findings still stand.
+I found no wrong filter from a well-formed mirror. I tried:
+- 20,000 dumps and policies with a few bytes changed, and about 30 odd objects by hand: comments and
+  `EOF` inside values, leading zeros, the ends of each family, and escapes in names. Nothing panicked.
+- Saving past a deadline, over a limit on file size, while killed, from 16 tasks that share a registry,
+  and to 18 odd paths. None left part of a filter in the chosen file, or got out of the folder.
+- A million scattered routes, a route-set of a million ranges (10 seconds), and a policy of 150,000
+  IPv6 ranges (1.4 seconds, but about 1 GB with the registry).
+- The fakes, from an importer's tests.
+
+### Bugs
+**1. `filter.permits` takes minutes to check routes against a large filter.** Register a million
+scattered prefixes, 800,000 IPv4 and 200,000 IPv6, and expand a set that has 100,000 of them. That
+gives 99,872 entries. Then call `permits` once for each of the million, as an operator would to see
+which routes of a full table get in.
+
+That should take seconds, since loading and expanding take just over one. README.md offers `permits`
+for asking whether a route would get in, and gives no warning of its cost.
+
+The answers were right, but took 280 seconds. Checking only a customer's own 300,000 routes against
+their filter took 145. The machine was busy for both. Alone, 10,000 calls took 2 seconds on the first
+filter, and 19 on one of a million prefixes.
+
+**2. The fake mirror damages good objects if a test names its file `objects.db` (minor).** Call
+`Mirror.put("RIPE", "objects.db", "as-set: AS-A\nmembers: AS1")`, and then
+`Mirror.add_route("RIPE", "192.0.2.0/24", "AS1")`. AS-A should permit 192.0.2.0/24, since README.md
+says that `put` "adds any RPSL text", and reserves no file's name. Expanding it fails with "AS-A is
+damaged at RIPE/objects.db:1". With the two calls swapped, the route is gone, and AS1 is missing.
+
+### For the owner to decide
+I saw each of these. They follow the rules as written, but could hurt. In each, RIPE is loaded first,
+and RADB has a stranger's AS-A.
+- **Damage that touches a set's name lets the stranger's set in.** RIPE has `as-set: AS-A` with a
+  no-break space before or after the name, or `as-set: AS-Adescr: x`, where a line break was lost. The
+  object is skipped, but AS-A doesn't count as damaged, so it comes from RADB with no problems. That's
+  the harm that rule 8 is for, and only `skipped` shows it. `RIPE::AS-A` fails, as it should.
+- **A filter that denies everything can come with no problems.** That happens if the top set lists
+  nothing, or its `members:` line is indented or misspelled. If its only member is damaged, there's a
+  problem, but README.md's example and the demo still save the filter. A cap keeps the old filter when
+  the new one is too large, and nothing does when it's empty.
+- **With dated dumps, the oldest set wins.** With `ripe-2026-12-31.db` left beside
+  `ripe-2027-01-07.db`, AS-A has its old members, and today's set is in `skipped`.
+- **A dump in a subfolder is passed over in silence.** With routes in `RIPE/routes.db` and sets in
+  `RIPE/split/`, the load succeeds, and AS-A is the stranger's.
+- **A link inside the mirror crosses sources.** If `RIPE/a.db` links to `../RADB/radb.db`, then
+  `RIPE::AS-A` gets RADB's set. A link into a folder that wasn't loaded is read too.
+- **A route that's marked `withdrawn:` or `rpki-ov-state: invalid` still gets in,** with no report.
+- **A long name multiplies the memory that problems take.** A set with a name of 50,000 letters and
+  50,000 missing members is a dump of 490 KB, and expanding it takes 2.6 GB. That matters only if a
+  registry would accept such a name.
+- **`UnknownSet`'s message prints control characters as they came,** though customers supply that name.
+  A bad member's or a bad policy entry's are replaced.
