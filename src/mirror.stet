@@ -43,6 +43,11 @@ pub fn load(sources: [Str]) -> Registry fails LoadError uses Mirror {
     every Mirror.read(_, _) returned answer { answer is :ok(_) }
   }
 
+  // Zeros stand where text was lost, and can join parts of two objects into one that looks whole.
+  claim if succeeds {
+    every Mirror.read(_, _) returned answer { answer is :ok(dump) and not dump.has(0) }
+  }
+
   // The registry is made of every dump of every source, in the caller's order. However a set is
   // damaged, one from a less trusted source never takes its place, and a name with a source never
   // gets another source's set.

@@ -1,7 +1,7 @@
 // Damages a good dump in the ways that a transfer or an editor can. The customer must never get
 // someone else's route, and mustn't lose one of their own in silence if the damage can be seen.
 
-import prefixfilter { Filter, Mirror }
+import prefixfilter { Filter, LoadError, Mirror, Place }
 
 with prefixfilter
 
@@ -90,6 +90,15 @@ test "however a dump's lines end, it's read in full or refused" {
   added = each("", "\n", "\r\n", "\nEOF", "\n\nmntner: MNT-B\n")
   outcome = outcome_of(start + whole.replace("\n", line_end) + added)
   expect outcome == if line_end.has('\n') { :exact } else { :refused }
+}
+
+test "wherever a dump is overwritten with zeros, the load fails at the line where they start" {
+  start = each(0..whole.size)
+  end = min(start + each(1, 40, 4096), whole.size)
+  Mirror.put("RIPE", "ripe.db", "")
+  Mirror.read.answer_next(:ok(concat([whole[..start], "\u{0}".repeat(end - start), whole[end..]])))
+  place = Place { source: "RIPE", file: "ripe.db", line_number: whole[..start].split('\n').count() }
+  expect prefixfilter.load(["RIPE"]) fails LoadError.not_rpsl(place)
 }
 
 fn is_harmless_or_seen(lines: [Str]) -> Bool {
