@@ -26,6 +26,7 @@
 14. A name with a source never gets another source's set.
 15. A set that the policy excludes stays out, however its name is written.
 16. Where no name has a source, every answer is as it would be without that form, and as fast.
+17. A dump with a zero byte never loads.
 
 ## Other rules
 - Listing a prefix doesn't register it. It needs a route object, and is otherwise reported as
@@ -62,6 +63,8 @@
   a deleted object, as in `*xxte`, counts as a class.
 - Loading fails on a dump whose last line has no line break, unless that line is `EOF` and isn't its
   only one.
+- A dump with a zero byte fails as one that isn't RPSL, at the line of the first, whatever else is
+  wrong with that dump.
 - A line of only spaces ends an object, as an empty one does. A line that says `EOF` does too.
 - Lines end in LF or CR LF. A dump with a CR in the middle of its first line fails the load, and in
   any other line a CR counts as a space.

@@ -50,7 +50,7 @@ demo/main.stet does the same from a command line:
 
 | Call | What it does |
 |-|-|
-| `load(sources)` | Reads those sources through the `Mirror` port. It fails if any of their files can't be read, isn't RPSL, stops in the middle of a line or has no sign of registry data. Malformed objects are left out, and listed in `skipped`. |
+| `load(sources)` | Reads those sources through the `Mirror` port. It fails if any of their files can't be read, isn't RPSL, has a zero byte, stops in the middle of a line or has no sign of registry data. Malformed objects are left out, and listed in `skipped`. |
 | `registry.expand(set, policy)` | Returns the `filter`, the `sets` that went into it, their `problems`, and the prefixes that the policy `refused`. The policy is optional. It fails only with `UnknownSet`, if there's no such set, `UnavailableSet` or `DamagedSet`, and under a policy with `ExcludedSet` or `OverCap`. |
 | `Policy.new(entries, ipv4_cap, ipv6_cap)` | Makes a policy, with optional caps. It fails with `BadPolicyEntry`, which names the first bad entry. |
 | `write(filter, list_name)` | Saves `filter.commands(list_name)` through the `Output` port. `OutputFile` does that atomically, by way of a hidden file beside the chosen one. |
@@ -122,6 +122,8 @@ The mirror has a folder for each source, with uncompressed RPSL dumps directly i
 there is read, apart from hidden ones and those whose names end in CURRENTSERIAL. Subfolders aren't.
 Each dump has to show a sign of registry data: a comment line, the line `EOF`, or an object that
 starts with a class of RPSL. So one that holds only `404: Not Found`, or a line break, fails the load.
+So does a zero byte anywhere in a dump, as a crash or an unfinished download can leave, and the
+failure names the line of the first.
 
 Route objects count from every source that you name, and a set comes from the first that has it. If
 that source has it only in a skipped object, the set is damaged, and no later source's takes its
@@ -171,8 +173,8 @@ From the mirror to the registry:
 - `load` asks only for the sources that you named. It reads every file that's listed for them, apart
   from hidden ones and serial numbers.
 - It succeeds exactly when you name at least one source, each is a single folder with a dump in it,
-  and every dump is good. A good dump can be read, is laid out as RPSL, has a sign of registry data,
-  and ends with a line break or the line `EOF`.
+  and every dump is good. A good dump can be read, is laid out as RPSL, has no zero byte, has a sign
+  of registry data, and ends with a line break or the line `EOF`.
 - Every object in every dump is read, up to the blank line or `EOF` that ends it. Prefixes, ranges, AS
   numbers and set names mean what they spell, and no valid prefix is taken for malformed.
 - An AS has exactly the prefixes of the well-formed route objects that name it as their origin, in
@@ -230,9 +232,8 @@ On disk:
   which names have a source. Nothing proves that those match the RFCs, and no real registry's dump
   has been tried.
 - They're about the bytes that were read, and not what the registry published. A dump can still load
-  if it was cut between lines, switches to CR line ends partway, has a block overwritten with zero
-  bytes, or is only an error message that starts with `%`. Routes can then be lost and a stranger's
-  get in, with no warning.
+  if it was cut between lines, switches to CR line ends partway, or is only an error message that
+  starts with `%`. Routes can then be lost and a stranger's get in, with no warning.
 - They rely on Stet's own libraries, for addresses, sorting and files. A `Mirror` or an `Output` of
   your own isn't covered.
 - They're about calls that return. Only expansion and `Filter.of` are proved to end, and nothing is
@@ -250,8 +251,8 @@ On disk:
 - That a policy of 10,000 entries copes with two million routes. Its times were measured by hand.
 - That plain names are as fast as they were before a source could be written. That was only measured
   by hand.
-- That each problem is reported only once, the order of `skipped`, which error a failed load gives,
-  and the wording of messages.
+- That each problem is reported only once, the order of `skipped`, which error and line a failed
+  load gives, and the wording of messages.
 - That neighbors do get merged, and that no two entries overlap.
 - What the commands mean, against a model of a router. No real router has loaded them.
 - That a crash or a failing disk leaves the old filter or the new one.

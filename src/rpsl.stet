@@ -22,7 +22,8 @@ type Attribute { name: [u8], value: [u8] }
 // The first attribute's name is the object's class, and its value is the object's key.
 pub type Object { pub readonly line_number: Int, attributes: List<Attribute> }
 
-// A line that's neither an attribute, a continuation of one, a comment nor blank.
+// A line that has a zero byte, or is neither an attribute, a continuation of one, a comment nor
+// blank.
 pub data NotRpsl { line_number: Int }
 
 // Reads a dump's objects in turn. `object` is the latest, and `count` is how many there have been.
@@ -38,11 +39,16 @@ pub type Reader {
     and reading.objects().size == @count
     and (reading.open is none or @next > @text.size)
 
-// Fails if the dump's lines end in CR alone, since all of it could then pass for one comment. The
-// first line decides, so that a stray CR in somebody's remarks can't fail the dump.
+// Fails if the dump has a zero byte, as a crash or an unfinished download leaves in place of text.
+// It also fails if the dump's lines end in CR alone, since all of it could then pass for one
+// comment. The first line decides, so that a stray CR in somebody's remarks can't fail the dump.
 pub fn Reader.new(dump: [u8]) -> Reader fails NotRpsl {
   claim if fails { objects_in(dump) is none }
   claim if succeeds { result.objects() == objects_in(dump) and result.count == 0 }
+
+  if dump.find(0) is some(at) {
+    fail NotRpsl { line_number: dump[..at].count(c => c == '\n') + 1 }
+  }
 
   if dump.cut('\n').0.trim_end().has('\r') { fail NotRpsl { line_number: 1 } }
   Reader { text: dump.strip_prefix(byte_order_mark) else dump }

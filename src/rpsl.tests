@@ -62,5 +62,8 @@ test "a stray line fails the dump" {
 
 test "no bytes make it panic" (pieces: List<List<u8>>) {
   start = each("", " ", "+", "members:")
-  _ = members(concat(["members:", pieces.join(copy "\n{start}".bytes)])) catch _ { return }
+  dump = concat(["members:", pieces.join(copy "\n{start}".bytes)])
+
+  // A zero byte fails the dump before its lines are read, so it's tried without those too.
+  _ = members(each(dump, dump.filter(c => c != 0))) catch _ { return }
 }

@@ -85,7 +85,7 @@ spec fn reading_of(lines: [[u8]]) -> Reading? {
 
 // The objects in a dump, or none if it isn't RPSL.
 pub spec fn objects_in(dump: [u8]) -> [Paragraph]? {
-  if dump.cut('\n').0.trim_end().has('\r') { return none }
+  if dump.has(0) or dump.cut('\n').0.trim_end().has('\r') { return none }
   text = dump.strip_prefix("\u{feff}") else dump
   (try reading_of(text.parts('\n'))).objects()
 }
