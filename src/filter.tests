@@ -38,6 +38,19 @@ test "a more specific prefix isn't swallowed by the one around it" {
 expect aggregated("10.0.0.0/24 10.0.0.0/24 10.0.1.0/24 10.0.1.0/24") == "10.0.0.0/23^24-24"
 expect aggregated("8000::/1 0.0.0.0/1") == "0.0.0.0/1 8000::/1"
 
+test "a filter of nested prefixes permits those, and none between or around them" {
+  given = """
+    0.0.0.0/0 10.0.0.0/8 10.0.0.0/24 10.0.1.0/24 10.0.0.128/25 10.128.0.0/9 255.255.255.255/32
+    2001:db8::/32
+    """.words()
+    .map(cidr)
+
+  others = "10.0.0.0/9 10.0.0.0/23 10.0.0.0/25 10.0.2.0/24 255.255.255.254/32 ::/0 2001:db8::/33"
+  filter = Filter.of(given)
+  for prefix in given { expect filter.permits(prefix) }
+  for prefix in others.words().map(cidr) { expect not filter.permits(prefix) }
+}
+
 // Returns the 15 prefixes in the top four levels of the last block of this length.
 fn four_levels(family: Family, length: Int) -> List<Prefix> {
   var prefixes = List<Prefix>()
