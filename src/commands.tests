@@ -1,3 +1,4 @@
+import u128 { U128 }
 import ./prefix { cidr }
 
 fn commands_for(prefixes: Str) -> Text { Filter.of(prefixes.words().map(cidr)).commands("CUST") }
@@ -62,5 +63,41 @@ test "a router accepts exactly the registered prefixes" (picks: u16) {
   commands = Filter.of(chosen).commands("CUST")
   for prefix in candidates + four_levels(family, if length == 0 { 4 } else { length - 4 }) {
     expect router_accepts(commands, prefix) == chosen.has(prefix)
+  }
+}
+
+type Depth = Int where 0 <= it <= 6
+
+// A prefix that's `depth` bits of `path` below a block, with all of its more specifics for the
+// rest of `levels`, so that they merge into a range.
+data Patch { family: Family, path: u8, depth: Depth, levels: Int where 1 <= it <= 3 }
+
+// The block is the last one of this length, or for IPv4 of this length or 24, whichever is shorter.
+fn Patch.prefixes(self, block_length: Int) -> List<Prefix> {
+  top = min(block_length, @family.max_length - 8)
+  var prefixes = List<Prefix>()
+  for level in 0..@levels {
+    for index in 0..1 << level {
+      bits = ((Int(@path) >> (8 - @depth)) << level) + index
+      length = top + @depth + level
+      address = U128 { low: u64(bits) }.shl(128 - length).bit_not()
+      prefixes.push(Prefix.around(@family, address, length) else panic("too long"))
+    }
+  }
+
+  prefixes
+}
+
+test "a filter says what a router does, however its entries nest" (
+  given: [Patch; 10],
+  asked: [Patch; 10],
+) {
+  block_length = each(0, 60, 120)
+  chosen = given.flat_map(patch => patch.prefixes(block_length))
+  filter = Filter.of(chosen)
+  commands = filter.commands("CUST")
+  for route in chosen + asked.flat_map(patch => patch.prefixes(block_length)) {
+    expect filter.permits(route) == chosen.has(route)
+    expect filter.permits(route) == router_accepts(commands, route)
   }
 }
