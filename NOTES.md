@@ -27,6 +27,8 @@
 15. A set that the policy excludes stays out, however its name is written.
 16. Where no name has a source, every answer is as it would be without that form, and as fast.
 17. A dump with a zero byte never loads.
+18. A filter says that a route gets in exactly when one of its entries matches it, and so exactly when
+    its saved commands permit it.
 
 ## Other rules
 - Listing a prefix doesn't register it. It needs a route object, and is otherwise reported as

@@ -55,7 +55,7 @@ demo/main.stet does the same from a command line:
 | `Policy.new(entries, ipv4_cap, ipv6_cap)` | Makes a policy, with optional caps. It fails with `BadPolicyEntry`, which names the first bad entry. |
 | `write(filter, list_name)` | Saves `filter.commands(list_name)` through the `Output` port. `OutputFile` does that atomically, by way of a hidden file beside the chosen one. |
 | `filter.ipv4`, `filter.ipv6` | The entries, each with a `prefix`, a `min_length` and a `max_length`, for writing another router's syntax. |
-| `filter.permits(prefix)` | Says whether a route would get in. `Prefix.parse` makes a prefix. |
+| `filter.permits(prefix)` | Says whether a route would get in. A million questions take a few seconds, even with a million entries. `Prefix.parse` makes a prefix. |
 | `Filter.of(prefixes)` | Aggregates prefixes of your own. The list is exact, but not always the shortest possible. |
 
 ## A source in front
@@ -208,6 +208,7 @@ From the registry to the filter:
 - `refused` has exactly the other prefixes that they name, once each and in order. Each reason is the
   policy's first range that matches, or else the lowest origin of the named route objects.
 - Each entry's range lies between its prefix length and its family's maximum.
+- `permits` says yes exactly when one of the filter's entries matches the route.
 - A member of those sets is reported exactly when it's missing, damaged, unavailable or excluded, or
   can't be expanded. The problem says which, with any place or reason. An excluded member is reported
   only as that. Reporting cycles is only tested.
@@ -236,8 +237,8 @@ On disk:
   starts with `%`. Routes can then be lost and a stranger's get in, with no warning.
 - They rely on Stet's own libraries, for addresses, sorting and files. A `Mirror` or an `Output` of
   your own isn't covered.
-- They're about calls that return. Only expansion and `Filter.of` are proved to end, and nothing is
-  proved about panics, time or memory.
+- They're about calls that return. Only expansion, `Filter.of` and `permits` are proved to end, and
+  nothing is proved about panics, time or memory.
 
 ## What's only tested
 - That the definitions above say what was meant, by examples and by two slow models that go from
@@ -248,13 +249,16 @@ On disk:
   show in `skipped`. Those are a cut in the middle of a line, other line ends throughout a dump, and a
   lost or added blank line. Only the blank lines are tried with a stranger's sets in a second source.
 - That long lists and overlapping ranges take memory in step with their size.
+- That building a filter of up to a million prefixes, and asking it a million questions, takes under
+  10 seconds, for four mixes of lengths.
 - That a policy of 10,000 entries copes with two million routes. Its times were measured by hand.
 - That plain names are as fast as they were before a source could be written. That was only measured
   by hand.
 - That each problem is reported only once, the order of `skipped`, which error and line a failed
   load gives, and the wording of messages.
 - That neighbors do get merged, and that no two entries overlap.
-- What the commands mean, against a model of a router. No real router has loaded them.
+- What the commands mean, and so that they agree with `permits`, against a model of a router. No real
+  router has loaded them.
 - That a crash or a failing disk leaves the old filter or the new one.
 
 That no name or symbolic link leads out of the two folders is checked at run time, by Stet's `grants`.

@@ -89,6 +89,10 @@ pub fn merge(first: Entry, second: Entry) -> Entry? {
     }
   }
 
+  claim if result is some(both) {
+    both.prefix.family == first.prefix.family and both.prefix.address == first.prefix.address
+  }
+
   if first.prefix == second.prefix and second.min_length == first.max_length + 1 {
     return Entry { ..first, max_length: second.max_length }
   }

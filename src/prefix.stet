@@ -82,6 +82,21 @@ pub fn Prefix.parse(text: Str) -> Prefix? {
   }
 }
 
+// Returns the first address of the block of this length that's around the prefix.
+internal fn Prefix.start_at(self, length: Length) -> U128 {
+  claim every block: Prefix {
+    if block.contains(self) and block.length == length { block.address == result }
+  }
+
+  claim every block: Prefix {
+    if block.contains(self) and block.length <= length { block.address <= result }
+  } by {
+    a_shorter_mask_keeps_less(@address, block.length, length)
+  }
+
+  @address.bit_and(mask(length))
+}
+
 pub fn Prefix.last_address(self) -> U128 { @address.bit_or(mask(@length).bit_not()) }
 
 // Whether `other` is this prefix or a more specific one.
@@ -157,6 +172,12 @@ proof fn masking_tests_a_span(address: U128, first: U128, length: Length) {
   require first.bit_and(mask(length)) == first
   claim (address.bit_and(mask(length)) == first)
     == (first <= address <= first.bit_or(mask(length).bit_not()))
+}
+
+proof fn a_shorter_mask_keeps_less(address: U128, shorter: Length, longer: Length) {
+  claim if shorter <= longer {
+    address.bit_and(mask(shorter)) <= address.bit_and(mask(longer))
+  }
 }
 
 proof fn halves_fill_the_whole(address: U128, lower: U128, upper: U128, length: Length) {
