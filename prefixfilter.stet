@@ -10,6 +10,7 @@ import system { FileName, FsError }
 import ./src/entry
 import ./src/filter
 import ./src/member
+import ./src/message { is_printable }
 import ./src/policy
 import ./src/prefix
 import ./src/registry

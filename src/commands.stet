@@ -6,6 +6,8 @@ pub data BadListName { name: Text }
 
 pub BadListName is Shown {
   fn text(self) -> Text {
+    claim is_printable(result)
+
     "a list's name needs letters, digits or -_.: and nothing else: {@name}"
   }
 }

@@ -15,7 +15,11 @@ pub data Expansion {
 pub data UnknownSet { name: Text }
 
 pub UnknownSet is Shown {
-  fn text(self) -> Text { "no source has a set named {@name}" }
+  fn text(self) -> Text {
+    claim is_printable(result)
+
+    "no source has a set named {@name}"
+  }
 }
 
 // The source that was named, or else the first with this set, has it only in skipped objects, and
@@ -23,13 +27,21 @@ pub UnknownSet is Shown {
 pub data DamagedSet { name: Text, place: Place }
 
 pub DamagedSet is Shown {
-  fn text(self) -> Text { "{@name} is damaged at {@place}" }
+  fn text(self) -> Text {
+    claim is_printable(result)
+
+    "{@name} is damaged at {@place}"
+  }
 }
 
 pub data ExcludedSet { name: Text }
 
 pub ExcludedSet is Shown {
-  fn text(self) -> Text { "the policy excludes {@name}" }
+  fn text(self) -> Text {
+    claim is_printable(result)
+
+    "the policy excludes {@name}"
+  }
 }
 
 // Builds the filter for an as-set or a route-set, such as AS-CUST or RIPE::AS-CUST. An unknown,

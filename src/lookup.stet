@@ -11,7 +11,11 @@ pub type Unavailability =
   | outranked(Text)  // It has, but this more trusted source is the first with a set of that name.
 
 pub UnavailableSet is Shown {
-  fn text(self) -> Text { "{@source}::{@name} is unavailable, since {@why()}" }
+  fn text(self) -> Text {
+    claim is_printable(result)
+
+    "{@source}::{@name} is unavailable, since {@why()}"
+  }
 }
 
 fn UnavailableSet.why(self) -> Text {

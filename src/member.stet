@@ -1,6 +1,7 @@
 // What a set can list. All text here is in upper case.
 
 import ./entry { Entry, spells_entry }
+import ./message { is_printable }
 
 pub table SetKind | class: Str  | name_start: Str {
   as_set          | "as-set"    | "AS-"
@@ -15,6 +16,8 @@ pub type Member =
 
 pub Member is Shown {
   fn text(self) -> Text {
+    claim is_printable(result)
+
     match self {
       :set(name) | :unsupported(name) => name
       :origin(number) => "AS{number}"

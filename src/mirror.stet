@@ -19,6 +19,8 @@ pub type LoadError =
 
 pub LoadError is Shown {
   fn text(self) -> Text {
+    claim is_printable(result)
+
     match self {
       :no_sources => "no sources were named"
       :bad_source_name(name) => "{name} isn't the name of one folder"

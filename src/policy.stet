@@ -5,6 +5,7 @@ part caps, refusals
 import printf
 import ./entry { Entry }
 import ./member { Member, plain_name, spells_member }
+import ./message { is_printable }
 import ./prefix { Family, Prefix }
 import ./range_list { RangeList, is_first_match }
 import ./source { Route }
@@ -22,6 +23,8 @@ pub data BadPolicyEntry { entry: Text }
 
 pub BadPolicyEntry is Shown {
   fn text(self) -> Text {
+    claim is_printable(result)
+
     entry = printf.replace_control_chars(@entry)
     "the policy's entry \"{entry}\" isn't a set's name, an AS number, a prefix or a range"
   }

@@ -17,6 +17,8 @@ pub type Problem =
 
 pub Problem is Shown {
   fn text(self) -> Text {
+    claim is_printable(result)
+
     match self {
       :cycle([set]) => "{set} lists itself"
       :cycle(sets) => "{sets.join(", ")} refer to each other in a cycle"

@@ -7,6 +7,7 @@ import printf
 import ./entry { Entry }
 import ./filter { Filter }
 import ./member { Member, cut_source, has_source, plain_name }
+import ./message { is_printable }
 import ./policy { OverCap, Policy, Refusal, are_in_order, no_more_than_counted }
 import ./prefix { Family, Prefix }
 import ./route_index { RouteIndex }

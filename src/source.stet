@@ -6,6 +6,7 @@ import ./entry { Entry }
 import ./member {
   Member, SetKind, kind_of_set, names_set, parse_as_number, spells_as, spells_member,
 }
+import ./message { is_printable }
 import ./prefix { Prefix, spells_prefix }
 import ./rpsl { NotRpsl, Object, Paragraph }
 
@@ -15,7 +16,11 @@ pub data Route { prefix: Prefix, origin: u32 }
 pub data Place { source: Text, file: Text, line_number: Int }
 
 pub Place is Shown {
-  fn text(self) -> Text { "{@source}/{@file}:{@line_number}" }
+  fn text(self) -> Text {
+    claim is_printable(result)
+
+    "{@source}/{@file}:{@line_number}"
+  }
 }
 
 // A set as it's written. It admits the applicants that one of `trusted_maintainers` maintains.
