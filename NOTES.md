@@ -29,6 +29,7 @@
 17. A dump with a zero byte never loads.
 18. A filter says that a route gets in exactly when one of its entries matches it, and so exactly when
     its saved commands permit it.
+19. No message holds a control character.
 
 ## Other rules
 - Listing a prefix doesn't register it. It needs a route object, and is otherwise reported as
@@ -72,6 +73,8 @@
   any other line a CR counts as a space.
 - Cycles that share a set are reported as one group of sets.
 - A list's name may have only ASCII letters, digits and `-_.:`.
+- A message, a place or a member is shown with `�` for each control character, line separator or mark
+  of direction. The path of a file that can't be read or saved has an escape such as `\n` instead.
 - Saving fails if the chosen file is a symbolic link, or its folder doesn't exist.
 - A policy's entry is written like one member of a route-set, in either case, with no spaces around
   it. The first that isn't a set's name, an AS number, a prefix or a range fails the policy, and is

@@ -58,6 +58,9 @@ demo/main.stet does the same from a command line:
 | `filter.permits(prefix)` | Says whether a route would get in. A million questions take a few seconds, even with a million entries. `Prefix.parse` makes a prefix. |
 | `Filter.of(prefixes)` | Aggregates prefixes of your own. The list is exact, but not always the shortest possible. |
 
+Failures, problems and places are safe to log as they print, since they never show a control
+character. Their fields, such as an `UnknownSet`'s `name`, still have any that they came with.
+
 ## A source in front
 PeeringDB writes a set as `RIPE::AS-EXAMPLE`, which means RIPE's set of that name. Pass it as it's
 written, in either case, since without its source you might get another registry's set. Members may
@@ -220,6 +223,10 @@ From the filter to the file:
 - Given a good name, `write` tries once to save the filter's commands and nothing else, and succeeds
   exactly when they were saved.
 
+In messages:
+- None of the package's failures, problems, places or members that repeats a name or other text is
+  shown with a control character.
+
 On disk:
 - `MirrorFolder` does nothing with files but list a source's folder, look up the names in it, and
   read the file that's asked for. It leaves out only subfolders, and passes on each file's bytes as
@@ -256,6 +263,8 @@ On disk:
   by hand.
 - That each problem is reported only once, the order of `skipped`, which error and line a failed
   load gives, and the wording of messages.
+- That the other messages have no control character: those made of numbers and addresses, and the
+  `io.Error` from a save.
 - That neighbors do get merged, and that no two entries overlap.
 - What the commands mean, and so that they agree with `permits`, against a model of a router. No real
   router has loaded them.

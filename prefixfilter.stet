@@ -10,7 +10,7 @@ import system { FileName, FsError }
 import ./src/entry
 import ./src/filter
 import ./src/member
-import ./src/message { is_printable }
+import ./src/message { is_printable, printable }
 import ./src/policy
 import ./src/prefix
 import ./src/registry

@@ -8,7 +8,7 @@ pub BadListName is Shown {
   fn text(self) -> Text {
     claim is_printable(result)
 
-    "a list's name needs letters, digits or -_.: and nothing else: {@name}"
+    printable("a list's name needs letters, digits or -_.: and nothing else: {@name}")
   }
 }
 

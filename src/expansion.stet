@@ -18,7 +18,7 @@ pub UnknownSet is Shown {
   fn text(self) -> Text {
     claim is_printable(result)
 
-    "no source has a set named {@name}"
+    printable("no source has a set named {@name}")
   }
 }
 
@@ -30,7 +30,7 @@ pub DamagedSet is Shown {
   fn text(self) -> Text {
     claim is_printable(result)
 
-    "{@name} is damaged at {@place}"
+    printable("{@name} is damaged at {@place}")
   }
 }
 
@@ -40,7 +40,7 @@ pub ExcludedSet is Shown {
   fn text(self) -> Text {
     claim is_printable(result)
 
-    "the policy excludes {@name}"
+    printable("the policy excludes {@name}")
   }
 }
 

@@ -3,7 +3,7 @@
 part commands
 
 import ./entry { Entry, merge }
-import ./message { is_printable }
+import ./message { is_printable, printable }
 import ./prefix { Family, Prefix }
 
 // A prefix list for each family, in order of address.

@@ -14,7 +14,7 @@ pub UnavailableSet is Shown {
   fn text(self) -> Text {
     claim is_printable(result)
 
-    "{@source}::{@name} is unavailable, since {@why()}"
+    printable("{@source}::{@name} is unavailable, since {@why()}")
   }
 }
 

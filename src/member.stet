@@ -1,7 +1,7 @@
 // What a set can list. All text here is in upper case.
 
 import ./entry { Entry, spells_entry }
-import ./message { is_printable }
+import ./message { is_printable, printable }
 
 pub table SetKind | class: Str  | name_start: Str {
   as_set          | "as-set"    | "AS-"
@@ -18,11 +18,11 @@ pub Member is Shown {
   fn text(self) -> Text {
     claim is_printable(result)
 
-    match self {
+    printable(match self {
       :set(name) | :unsupported(name) => name
       :origin(number) => "AS{number}"
       :routes(entry) => "{entry}"
-    }
+    })
   }
 }
 

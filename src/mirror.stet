@@ -21,14 +21,14 @@ pub LoadError is Shown {
   fn text(self) -> Text {
     claim is_printable(result)
 
-    match self {
+    printable(match self {
       :no_sources => "no sources were named"
       :bad_source_name(name) => "{name} isn't the name of one folder"
       :unreadable(error) => "can't read {error.unquoted()}"
       :empty(path) => "{path} has no registry data"
       :not_rpsl(place) => "{place} isn't RPSL text"
       :cut_short(path) => "{path} doesn't end with a line break, so it may have been cut short"
-    }
+    })
   }
 }
 

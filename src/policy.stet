@@ -2,10 +2,9 @@
 
 part caps, refusals
 
-import printf
 import ./entry { Entry }
 import ./member { Member, plain_name, spells_member }
-import ./message { is_printable }
+import ./message { is_printable, printable }
 import ./prefix { Family, Prefix }
 import ./range_list { RangeList, is_first_match }
 import ./source { Route }
@@ -25,8 +24,9 @@ pub BadPolicyEntry is Shown {
   fn text(self) -> Text {
     claim is_printable(result)
 
-    entry = printf.replace_control_chars(@entry)
-    "the policy's entry \"{entry}\" isn't a set's name, an AS number, a prefix or a range"
+    printable(
+      "the policy's entry \"{@entry}\" isn't a set's name, an AS number, a prefix or a range"
+    )
   }
 }
 

@@ -19,7 +19,7 @@ pub Problem is Shown {
   fn text(self) -> Text {
     claim is_printable(result)
 
-    match self {
+    printable(match self {
       :cycle([set]) => "{set} lists itself"
       :cycle(sets) => "{sets.join(", ")} refer to each other in a cycle"
       :missing(listing) => "{listing.set} lists {listing.member}, which isn't registered"
@@ -28,12 +28,8 @@ pub Problem is Shown {
       :excluded(listing) => "{listing.set} lists {listing.member}, which the policy excludes"
       :unavailable(listing, set) =>
         "{listing.set} lists {listing.member}, which is unavailable, since {set.why()}"
-      :unsupported(listing) => {
-        // Anyone can register a set, so this text could be anything.
-        member = printf.replace_control_chars("{listing.member}")
-        "{listing.set} lists {member}, which can't be expanded"
-      }
-    }
+      :unsupported(listing) => "{listing.set} lists {listing.member}, which can't be expanded"
+    })
   }
 }
 

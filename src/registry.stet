@@ -3,11 +3,10 @@
 part combining, expansion, lookup, problems
 
 import graph
-import printf
 import ./entry { Entry }
 import ./filter { Filter }
 import ./member { Member, cut_source, has_source, plain_name }
-import ./message { is_printable }
+import ./message { is_printable, printable }
 import ./policy { OverCap, Policy, Refusal, are_in_order, no_more_than_counted }
 import ./prefix { Family, Prefix }
 import ./route_index { RouteIndex }

@@ -6,7 +6,7 @@ import ./entry { Entry }
 import ./member {
   Member, SetKind, kind_of_set, names_set, parse_as_number, spells_as, spells_member,
 }
-import ./message { is_printable }
+import ./message { is_printable, printable }
 import ./prefix { Prefix, spells_prefix }
 import ./rpsl { NotRpsl, Object, Paragraph }
 
@@ -19,7 +19,7 @@ pub Place is Shown {
   fn text(self) -> Text {
     claim is_printable(result)
 
-    "{@source}/{@file}:{@line_number}"
+    printable("{@source}/{@file}:{@line_number}")
   }
 }
 
