@@ -1,6 +1,7 @@
 // Importers mix text that they put with objects that they add one by one.
 
 import prefixfilter { Mirror, UnknownSet }
+import tasks
 
 with prefixfilter
 
@@ -22,4 +23,66 @@ test "text in objects.db and an added route leave each other alone, in either or
   Mirror.put("RIPE", "objects.db", "as-set: AS-B\nmembers: AS1")
   expect entries("AS-A") fails UnknownSet { name: "AS-A" }
   expect entries("AS-B") == ["192.0.2.0/24"]
+}
+
+const file_names: List<Text> = ["a.db", "objects.db", "z.db"]
+
+type Choice = Int where 0 <= it < 8
+
+// `put_over` takes a name from the mirror's own listing, so no name is safe for the fake to keep.
+type Step = put(Choice) | put_over(Choice) | add_set | add_route
+
+fn listed_files() -> List<Text> {
+  :ok(files) = Mirror.list("RIPE") else panic("the source exists")
+  files
+}
+
+fn put_set(edit last_put: Map<Text, Int>, file: Str, n: Int) {
+  Mirror.put("RIPE", file, "as-set: AS-{n}")
+  last_put[file] = n
+}
+
+// Each step registers something of its own: the set AS-n, or a route from AS1.
+test "the mirror has every added object, and the last text put under each name" (steps: [Step; 8]) {
+  Mirror.add_set("RIPE", "AS-ROUTES", ["AS1"])
+  Mirror.add_route("RIPE", "9.0.0.0/16", "AS1")
+  var routes: List<Text> = ["9.0.0.0/16"], added_sets = Set<Int>(), last_put = Map<Text, Int>()
+  for n, step in steps {
+    match step {
+      :put(choice) => put_set(edit last_put, file_names[choice % file_names.size], n)
+      :put_over(choice) => put_set(edit last_put, listed_files()[choice % listed_files().size], n)
+      :add_set => {
+        Mirror.add_set("RIPE", "AS-{n}", [])
+        added_sets.add(n)
+      }
+      :add_route => {
+        routes.push("10.{2 * n}.0.0/16")
+        Mirror.add_route("RIPE", "10.{2 * n}.0.0/16", "AS1")
+      }
+    }
+  }
+
+  expect entries("AS-ROUTES") == routes
+  for n in 0..steps.size {
+    if added_sets.has(n) or last_put.values().has(n) {
+      expect entries("AS-{n}").is_empty()
+    } else {
+      expect entries("AS-{n}") fails UnknownSet { .. }
+    }
+  }
+
+  for file, n in last_put {
+    expect Mirror.read("RIPE", file) is :ok(dump) and dump == "as-set: AS-{n}\n"
+  }
+}
+
+test "tasks that put and add at the same time lose nothing" {
+  simulate(only: [], () => {
+    _ = tasks.map([0, 2, 4], n => {
+      Mirror.add_route("RIPE", "10.{n}.0.0/16", "AS1")
+      Mirror.put("RIPE", "objects.db", "as-set: AS-A\nmembers: AS1")
+    })
+  })
+
+  expect entries("AS-A") == ["10.0.0.0/16", "10.2.0.0/16", "10.4.0.0/16"]
 }
