@@ -104,3 +104,5 @@
 - An expansion's `sets` and its cycles give plain names. Other problems, and `DamagedSet` and
   `ExcludedSet`, give a name as it was written, in upper case. So a set that lists both `AS-X` and
   `RIPE::AS-X` can have a problem for each.
+- In the fake mirror, a source's added objects are a dump named `objects.db`. If text was put under
+  that name, theirs gets as many `+` after it as it needs to be free.

@@ -160,7 +160,8 @@ and 65,000 sets takes about 4 seconds and 400 MB.
 
 ## Testing your program
 A test that says `with prefixfilter` gets a fake mirror and a fake output. `Mirror.put(source, file,
-text)` adds any RPSL text.
+text)` adds any RPSL text, in place of what was put under that name before. Whatever the name, it
+leaves the objects from `add_set` and `add_route` alone.
 
 ```stet
 test "the customer's route gets in" with prefixfilter {
@@ -268,6 +269,7 @@ On disk:
 - That neighbors do get merged, and that no two entries overlap.
 - What the commands mean, and so that they agree with `permits`, against a model of a router. No real
   router has loaded them.
+- That the fake mirror keeps what's put apart from what's added.
 - That a crash or a failing disk leaves the old filter or the new one.
 
 That no name or symbolic link leads out of the two folders is checked at run time, by Stet's `grants`.
