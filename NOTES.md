@@ -1,11 +1,7 @@
 # Notes
 
 ## Open questions about the spec
-- Should `RADB::AS-X` get RADB's set when a more trusted source has an AS-X too? The ticket on
-  sources says that it means RADB's set, but rule 8 forbids that, and the ticket doesn't lift it. So
-  the set is unavailable, and the message names the more trusted source. The cost is that a customer
-  whose set really is the RADB one gets no filter, unless RADB is loaded first for them. Allowing it
-  would let anyone who can edit a listed set bring in a less trusted namesake.
+None.
 
 ## Rules that must always hold
 1. A prefix gets into a customer's filter exactly when the sets that went in name a route object for
@@ -39,6 +35,8 @@
 - A range operator on a name, as in `RS-A^+` or `AS64500^24`, is reported, and adds nothing.
 - The mirror is RPSL text (RFC 2622 and 4012), with no sizes or checksums. So a dump that's cut
   between lines, or switches to CR line ends partway, goes unnoticed, and rules 6 and 8 don't cover it.
+- A dump belongs to the source whose folder lists it, even if it's a link into another's. Rules 8 and
+  14 go by that.
 - Apart from rule 10, a skipped object doesn't fail the load.
 - The commands are for Cisco IOS and FRR. They clear each list and then refill it.
 - Names are compared without regard to case, and reported in upper case.
@@ -53,6 +51,8 @@
 - A set is damaged in a source if a skipped object there has its name among the items of any `as-set`
   or `route-set` attribute, and that source has no well-formed set of that name. Its place is that of
   the first such object. For a plain name, the first source where it's well-formed or damaged decides.
+- Damage that touches a set's name, such as a no-break space after it, makes it another name. So the
+  set isn't damaged, and rule 8 doesn't cover it.
 - A damaged member isn't among an expansion's `sets`. It's reported as damaged, and not as missing,
   once for each set that lists it. A route-set that an as-set lists is reported as one that can't be
   expanded, damaged or not.
@@ -69,12 +69,13 @@
 - A dump with a zero byte fails as one that isn't RPSL, at the line of the first, whatever else is
   wrong with that dump.
 - A line of only spaces ends an object, as an empty one does. A line that says `EOF` does too.
-- Lines end in LF or CR LF. A dump with a CR in the middle of its first line fails the load, and in
-  any other line a CR counts as a space.
+- Lines end in LF or CR LF. A dump with a CR in the middle of its first line fails the load. In any
+  other line a CR separates items as a space does, but it can't indent a continuation line, and such a
+  line fails the load.
 - Cycles that share a set are reported as one group of sets.
 - A list's name may have only ASCII letters, digits and `-_.:`.
 - A message, a place or a member is shown with `�` for each control character, line separator or mark
-  of direction. The path of a file that can't be read or saved has an escape such as `\n` instead.
+  of direction. The path of a file that can't be read or saved has escapes instead.
 - Saving fails if the chosen file is a symbolic link, or its folder doesn't exist.
 - A policy's entry is written like one member of a route-set, in either case, with no spaces around
   it. The first that isn't a set's name, an AS number, a prefix or a range fails the policy, and is

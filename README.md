@@ -61,6 +61,17 @@ demo/main.stet does the same from a command line:
 Failures, problems and places are safe to log as they print, since they never show a control
 character. Their fields, such as an `UnknownSet`'s `name`, still have any that they came with.
 
+## An empty filter
+A set that lists nothing gives a filter that denies everything, and no problem is reported. So does
+one whose `members:` line is misspelled. To keep the old filter instead, put this before the `write`:
+
+```stet
+if expansion.filter.ipv4.is_empty() and expansion.filter.ipv6.is_empty() {
+  Console.print("nothing would get in, so the old filter stays")
+  return
+}
+```
+
 ## A source in front
 PeeringDB writes a set as `RIPE::AS-EXAMPLE`, which means RIPE's set of that name. Pass it as it's
 written, in either case, since without its source you might get another registry's set. Members may
@@ -153,6 +164,12 @@ and 65,000 sets takes about 4 seconds and 400 MB.
 - The mirror has no sizes or checksums. A dump that's cut between lines, or switches to CR line ends
   partway, loads in silence, and a set that it lost can then come from a less trusted source. So
   update dumps by renaming finished files into place.
+- Every dump in a source's folder counts, so move old copies out. Their withdrawn routes still get
+  in, and a set comes from the dump whose name sorts first, which for dated names is the oldest.
+- A dump that's a link into another source's folder counts as this source's too, and gets its trust.
+- Damage that touches a set's name, such as a no-break space after it, doesn't hold that name against
+  a less trusted source. That source's set is then used with no problem reported, and only `skipped`
+  shows the damage. A name with its source in front is unavailable instead.
 - A skipped object doesn't fail the load, so look at `skipped`. One comment line is enough to show
   that a dump is a registry's, even if all of its objects are skipped.
 - The commands clear each list and then refill it. A router that applies them one by one has no

@@ -139,6 +139,12 @@ test "a link to a dump in the mirror is read, and a broken one fails the load"
   expect filter_from_disk() fails LoadError.unreadable(io.Error { reason: :missing, .. })
 }
 
+test "a link into another source's folder is a dump of this source"
+    with Fs, Disk, FileInfo, FileControl = disk_with_mirror() {
+  file_details.make_symlink("../RADB/routes.db", "mirror/RIPE/link.db")
+  expect filter_from_disk() == "10.0.0.0/24 10.0.2.0/24"
+}
+
 test "a dump that stops in the middle of a line fails the load"
     with Fs, Disk, FileInfo, FileControl = disk_with_mirror() {
   // The whole line was `members: AS10`, and AS1 is someone else.

@@ -115,3 +115,29 @@ test "a comment, EOF or an object of some class is enough for a dump to load" {
   expect skipped(registry) == if dump == "route: junk" { ["RIPE/a.db:1"] } else { [] }
   expect entries(registry.expand("AS-A")) == ["203.0.113.0/24"]
 }
+
+test "a CR can't indent a continuation line" {
+  Mirror.put("RIPE", "b.db", "as-set: AS-B\nmembers: AS9,\n\rAS1\n")
+  place = prefixfilter.Place { source: "RIPE", file: "b.db", line_number: 3 }
+  expect prefixfilter.load(["RIPE"]) fails prefixfilter.LoadError.not_rpsl(place)
+}
+
+test "damage that touches a set's name shows only as a skipped object" {
+  registry = load_with("as-set: AS-A\u{a0} / members: AS1")
+  expansion = registry.expand("AS-A")
+  expect entries(expansion) == ["203.0.113.0/24"] and expansion.problems.is_empty()
+  expect skipped(registry) == ["RIPE/a.db:1"]
+  expect registry.expand("RIPE::AS-A") fails prefixfilter.UnavailableSet { reason: :absent, .. }
+}
+
+test "a set that lists nothing gives an empty filter, and no problem" {
+  expansion = load_with(each("as-set: AS-A", "as-set: AS-A / membres: AS1")).expand("AS-A")
+  expect entries(expansion).is_empty() and expansion.problems.is_empty()
+}
+
+test "an old copy of a dump counts, and its set wins if its name sorts first" {
+  Mirror.put("RIPE", "a-2026.db", "as-set: AS-A\nmembers: AS2")
+  registry = load_with("as-set: AS-A / members: AS1")
+  expect entries(registry.expand("AS-A")) == ["198.51.100.0/24"]
+  expect skipped(registry) == ["RIPE/a.db:1"]
+}
