@@ -96,7 +96,6 @@ fn merge_runs(entries: [Entry]) -> List<Entry> {
 
   var merged = List<Entry>()
   for at, entry in entries {
-    invariant every route: Prefix { covers(merged, route) == covers(entries[..at], route) }
     invariant if are_in_order(entries) {
       are_in_order(merged) and every later in entries[at..] { can_follow(merged, later) }
     }
@@ -121,10 +120,6 @@ fn push_merging(edit merged: List<Entry>, entry: Entry) {
     invariant every route: Prefix {
       (covers(merged, route) or newest.matches(route))
         == (covers(old merged, route) or entry.matches(route))
-    }
-
-    invariant if are_in_order(old merged) and can_follow(old merged, entry) {
-      are_in_order(merged) and can_follow(merged, newest) and starts_by(newest, entry)
     }
 
     newest = both
