@@ -6,26 +6,22 @@ None.
 ## Rules that must always hold
 1. A prefix gets into a customer's filter exactly when the sets that went in name a route object for
    it that the policy doesn't bar. With no policy, that's every prefix that their set registers.
-2. Merging prefixes into length ranges never changes which prefixes get in.
-3. An entry's range lies between its own prefix length and its family's maximum.
-4. Expansion always ends, and a set that reaches itself contributes its members once.
-5. Every cycle among the sets that went in is reported, and so is every missing member that they
-   list, as excluded if the policy names that set.
-6. A mirror that can't be read never turns into a shorter filter.
-7. Only the mirror folders are read, and only the chosen path is written.
-8. A set whose name a more trusted source has, even damaged, never comes from a less trusted one.
-9. Every damaged set that the sets that went in list is reported, as excluded if the policy names it.
-10. A dump with no sign of registry data never loads.
-11. No filter lets in a prefix that its policy refuses, however its entries are merged.
-12. Every prefix named by the sets that went in is either let in or listed as refused, never both.
-13. A filter is never over its cap, and never cut down to fit.
-14. A name with a source never gets another source's set.
-15. A set that the policy excludes stays out, however its name is written.
-16. Where no name has a source, every answer is as it would be without that form, and as fast.
-17. A dump with a zero byte never loads.
-18. A filter says that a route gets in exactly when one of its entries matches it, and so exactly when
-    its saved commands permit it.
-19. No message holds a control character.
+   Every other prefix that they name is listed as refused, and none that gets in is. Merging
+   prefixes into length ranges never changes which get in.
+2. An entry's range lies between its own prefix length and its family's maximum.
+3. A filter says that a route gets in exactly when one of its entries matches it, and so exactly when
+   its saved commands permit it.
+4. A filter is never over its cap, and never cut down to fit.
+5. Expansion always ends, and a set that reaches itself contributes its members once.
+6. Every cycle among the sets that went in is reported, and so is every missing or damaged member
+   that they list, as excluded if the policy names that set.
+7. A set that the policy excludes stays out, however its name is written.
+8. A set whose name a more trusted source has, even damaged, never comes from a less trusted one, and
+   a name with a source never gets another source's set.
+9. A mirror that can't be read never turns into a shorter filter. A dump with a zero byte, or with no
+   sign of registry data, never loads.
+10. Only the mirror folders are read, and only the chosen path is written.
+11. No message holds a control character.
 
 ## Other rules
 - Listing a prefix doesn't register it. It needs a route object, and is otherwise reported as
@@ -34,10 +30,10 @@ None.
   any AS number.
 - A range operator on a name, as in `RS-A^+` or `AS64500^24`, is reported, and adds nothing.
 - The mirror is RPSL text (RFC 2622 and 4012), with no sizes or checksums. So a dump that's cut
-  between lines, or switches to CR line ends partway, goes unnoticed, and rules 6 and 8 don't cover it.
-- A dump belongs to the source whose folder lists it, even if it's a link into another's. Rules 8 and
-  14 go by that.
-- Apart from rule 10, a skipped object doesn't fail the load.
+  between lines, or switches to CR line ends partway, goes unnoticed, and rules 8 and 9 don't cover it.
+- A dump belongs to the source whose folder lists it, even if it's a link into another's. Rule 8 goes
+  by that.
+- Apart from rule 9, a skipped object doesn't fail the load.
 - The commands are for Cisco IOS and FRR. They clear each list and then refill it.
 - Names are compared without regard to case, and reported in upper case.
 - An as-set may list only AS numbers and as-sets. A route-set may also list route-sets and prefixes,
