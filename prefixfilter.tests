@@ -1,5 +1,7 @@
 // Tests the whole package against a slow model, which works on numbers and shares none of its code.
 
+import ./tests/helpers { cidr }
+
 with prefixfilter
 
 type SetNumber = Int where 0 <= it < 4
@@ -76,7 +78,7 @@ test "a mirror's text gives the filter that the model does" (facts: List<Fact>) 
   for set in 0..4 {
     built = loaded.expand("RS-{set}").filter
     for block in 1..8 {
-      route = Prefix.parse(block_texts[block]) else panic("not a prefix")
+      route = cidr(block_texts[block])
       expect built.permits(route) == model_accepts(distinct_facts, set, block, 3)
     }
   }
@@ -167,7 +169,7 @@ fn compare_with_model(loaded: Registry, facts: [Fact], limits: [Limit]) {
     } else if origins.all(origin => limits.has(:origin(origin))) {
       refused.push("{start} AS{lowest}")
     } else {
-      admitted.push(Prefix.parse(block_texts[block]) else panic("not a prefix"))
+      admitted.push(cidr(block_texts[block]))
     }
   }
 

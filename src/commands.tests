@@ -1,7 +1,7 @@
 import u128 { U128 }
-import ./prefix { cidr }
+import /tests/helpers { cidr, filter_of }
 
-fn commands_for(prefixes: Str) -> Text { Filter.of(prefixes.words().map(cidr)).commands("CUST") }
+fn commands_for(prefixes: Str) -> Text { filter_of(prefixes).commands("CUST") }
 
 test "each form of range has its own words" {
   prefixes = "10.0.0.0/8 10.2.0.0/23 10.2.0.0/24 10.2.1.0/24 2001:db8::/48 2001:db8:1::/48"

@@ -1,4 +1,4 @@
-import ./prefix { cidr }
+import /tests/helpers { cidr }
 
 pub fn range(text: Str) -> Entry { Entry.parse(text) else panic("not an entry") }
 

@@ -1,4 +1,4 @@
-import ./filter { listed }
+import /tests/helpers { listed }
 
 // Returns a registry with these sets, and a few routes.
 fn registry_with(sets: [Str]) -> Registry {

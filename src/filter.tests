@@ -1,12 +1,7 @@
 import u128 { U128 }
-import ./prefix { cidr }
+import /tests/helpers { cidr, filter_of, listed }
 
-// Returns a filter's entries as words, with the IPv4 ones first.
-pub fn listed(filter: Filter) -> Text {
-  (filter.ipv4 + filter.ipv6).map(entry => "{entry}").join(" ")
-}
-
-fn aggregated(prefixes: Str) -> Text { listed(Filter.of(prefixes.words().map(cidr))) }
+fn aggregated(prefixes: Str) -> Text { listed(filter_of(prefixes)) }
 
 expect aggregated("") == ""
 

@@ -1,6 +1,6 @@
 import file_details
 import system { FakeDisk }
-import ./filter { listed }
+import /tests/helpers { listed, skipped }
 
 with prefixfilter
 
@@ -44,7 +44,7 @@ test "every dump of a source is read" {
 test "dumps are read in order of name, however they're listed" {
   Mirror.put("RIPE", "b.db", "as-set: AS-A\n")
   Mirror.put("RIPE", "a.db", "as-set: AS-A\n")
-  expect load(["RIPE"]).skipped.map(place => "{place}") == ["RIPE/b.db:1"]
+  expect skipped(load(["RIPE"])) == ["RIPE/b.db:1"]
 }
 
 test "a compressed dump beside a plain one fails the load" {
@@ -100,7 +100,7 @@ test "malformed objects are listed, and the rest are loaded" {
   Mirror.add_set("RIPE", "AS-A", ["AS1"])
   loaded = load(["RIPE"])
   expect listed(loaded.expand("AS-A").filter) == "10.0.0.0/24"
-  expect loaded.skipped.map(place => "{place}") == ["RIPE/objects.db:4"]
+  expect skipped(loaded) == ["RIPE/objects.db:4"]
 }
 
 fn disk_with_mirror() -> FakeDisk {

@@ -1,7 +1,7 @@
 import file_details
 import sim
 import system { FakeDisk }
-import ./prefix { cidr }
+import /tests/helpers { cidr }
 
 fn one_route() -> Filter { Filter.of([cidr("192.0.2.0/24")]) }
 

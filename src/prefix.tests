@@ -1,4 +1,4 @@
-pub fn cidr(text: Str) -> Prefix { Prefix.parse(text) else panic("not a prefix") }
+import /tests/helpers { cidr }
 
 test "a prefix prints as it was written" {
   text = each("0.0.0.0/0", "192.0.2.0/24", "255.255.255.255/32", "::/0", "2001:db8::/32", "::1/128")

@@ -1,5 +1,7 @@
+import /tests/helpers
+
 fn problems_of(top: Str, objects: [Str]) -> List<Text> {
-  registry_of(objects).expand(top).problems.map(problem => "{problem}")
+  helpers.problems(registry_of(objects).expand(top))
 }
 
 test "each missing member is reported once, with the set that lists it" {

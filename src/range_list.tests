@@ -1,6 +1,7 @@
 import u128 { U128 }
 import ./entry { range }
-import ./prefix { Family, cidr }
+import ./prefix { Family }
+import /tests/helpers { cidr }
 
 fn list_of(entries: [Entry]) -> RangeList {
   var list = RangeList.new()

@@ -1,5 +1,5 @@
 import ./entry { range }
-import ./prefix { cidr }
+import /tests/helpers { cidr }
 import ./source { source_of }
 
 pub fn registry_of(objects: [Str]) -> Registry { combine([source_of(objects)]) }

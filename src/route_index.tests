@@ -1,5 +1,5 @@
 import ./entry { range }
-import ./prefix { cidr }
+import /tests/helpers { cidr }
 
 const registered = "10.1.0.0/16 11.0.0.0/16 10.0.0.0/8 a00::/16 10.255.255.255/32 9.255.0.0/16"
 

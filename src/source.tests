@@ -1,4 +1,4 @@
-import ./prefix { cidr }
+import /tests/helpers { cidr }
 
 // Returns a source with these objects. A semicolon in one stands for a line break.
 pub fn source_of(objects: [Str]) -> Source {

@@ -2,6 +2,7 @@
 // someone else's route, and mustn't lose one of their own in silence if the damage can be seen.
 
 import prefixfilter { Filter, LoadError, Mirror, Place }
+import ./helpers { listed }
 
 with prefixfilter
 
@@ -53,7 +54,7 @@ const whole = """
 
   """
 
-const own_prefixes: List<Text> = ["10.0.0.0/24", "10.0.2.0/24", "2001:db8::/32"]
+const own_prefixes = "10.0.0.0/24 10.0.2.0/24 2001:db8::/32"
 
 // `with_skipped` and `silently_shorter` both lack some of the customer's routes, or their set.
 type Outcome = refused | exact | with_skipped | silently_shorter | wider
@@ -69,9 +70,9 @@ fn outcome_of(dump: [u8], sources: [Str] = ["RIPE"]) -> Outcome {
   Mirror.read.answer_next(:ok(copy dump))
   registry = prefixfilter.load(sources) catch _ { return :refused }
   filter = registry.expand("RS-TOP").filter catch _ { Filter.of([]) }
-  entries: List<Text> = (filter.ipv4 + filter.ipv6).map(entry => "{entry}")
+  entries = listed(filter)
   if entries == own_prefixes { return :exact }
-  if entries.any(entry => not own_prefixes.has(entry)) { return :wider }
+  if entries.words().any(entry => not own_prefixes.words().has(entry)) { return :wider }
   if registry.skipped.is_empty() { :silently_shorter } else { :with_skipped }
 }
 

@@ -2,15 +2,16 @@
 
 import prefixfilter { Mirror, UnknownSet }
 import tasks
+import ./helpers { listed }
 
 with prefixfilter
 
 // Returns the set's entries, and expects that nothing is wrong with it or with the mirror.
-fn entries(set: Str) -> List<Text> {
+fn clean_filter_for(set: Str) -> Text {
   registry = prefixfilter.load(["RIPE"])
   expansion = registry.expand(set)
   expect registry.skipped.is_empty() and expansion.problems.is_empty()
-  (expansion.filter.ipv4 + expansion.filter.ipv6).map(entry => "{entry}")
+  listed(expansion.filter)
 }
 
 test "text in objects.db and an added route leave each other alone, in either order" {
@@ -18,11 +19,11 @@ test "text in objects.db and an added route leave each other alone, in either or
   if is_route_first { Mirror.add_route("RIPE", "192.0.2.0/24", "AS1") }
   Mirror.put("RIPE", "objects.db", "as-set: AS-A\nmembers: AS1")
   if not is_route_first { Mirror.add_route("RIPE", "192.0.2.0/24", "AS1") }
-  expect entries("AS-A") == ["192.0.2.0/24"]
+  expect clean_filter_for("AS-A") == "192.0.2.0/24"
 
   Mirror.put("RIPE", "objects.db", "as-set: AS-B\nmembers: AS1")
-  expect entries("AS-A") fails UnknownSet { name: "AS-A" }
-  expect entries("AS-B") == ["192.0.2.0/24"]
+  expect clean_filter_for("AS-A") fails UnknownSet { name: "AS-A" }
+  expect clean_filter_for("AS-B") == "192.0.2.0/24"
 }
 
 const file_names: List<Text> = ["a.db", "objects.db", "z.db"]
@@ -62,12 +63,12 @@ test "the mirror has every added object, and the last text put under each name" 
     }
   }
 
-  expect entries("AS-ROUTES") == routes
+  expect clean_filter_for("AS-ROUTES") == routes.join(" ")
   for n in 0..steps.size {
     if added_sets.has(n) or last_put.values().has(n) {
-      expect entries("AS-{n}").is_empty()
+      expect clean_filter_for("AS-{n}").is_empty()
     } else {
-      expect entries("AS-{n}") fails UnknownSet { .. }
+      expect clean_filter_for("AS-{n}") fails UnknownSet { .. }
     }
   }
 
@@ -84,5 +85,5 @@ test "tasks that put and add at the same time lose nothing" {
     })
   })
 
-  expect entries("AS-A") == ["10.0.0.0/16", "10.2.0.0/16", "10.4.0.0/16"]
+  expect clean_filter_for("AS-A") == "10.0.0.0/16 10.2.0.0/16 10.4.0.0/16"
 }

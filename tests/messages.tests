@@ -6,13 +6,9 @@ import prefixfilter {
   OutputFile, OverCap, Place, Problem, Refusal, UnavailableSet, UnknownSet,
 }
 import system { FakeDisk }
+import ./helpers { failure_of, problems }
 
 with prefixfilter
-
-fn message_of<E: Shown>(work: fn() fails E) -> Text? {
-  work() catch e { return "{e}" }
-  none
-}
 
 test "an unknown name can't forge a line, and the failure still carries it" {
   control = each("\n", "\u{1b}")
@@ -20,14 +16,14 @@ test "an unknown name can't forge a line, and the failure still carries it" {
   Mirror.add_set("RIPE", "AS-A", [])
   registry = prefixfilter.load(["RIPE"])
   expect registry.expand(name) fails UnknownSet { name: "AS-X{control}ALL IS WELL" }
-  expect message_of(() => { _ = registry.expand(name) })
+  expect failure_of(() => registry.expand(name))
     == "no source has a set named AS-X\u{fffd}ALL IS WELL"
 }
 
 test "nor can a list's name that's refused" {
   name = "AS-X{each("\n", "\u{1b}")}all is well"
   expect prefixfilter.write(Filter.of([]), name) fails BadListName { name }
-  expect message_of(() => prefixfilter.write(Filter.of([]), name))
+  expect failure_of(() => prefixfilter.write(Filter.of([]), name))
     == "a list's name needs letters, digits or -_.: and nothing else: AS-X\u{fffd}all is well"
 }
 
@@ -84,15 +80,14 @@ test "a control character in a source's or a dump's name gets into no message" {
   registry = prefixfilter.load([source, "RADB"])
   expect registry.skipped == [Place { source, file, line_number: 1 }]
   expect "{registry.skipped[0]}" == "RI\u{fffd}PE/a\u{fffd}.db:1"
-  expect registry.expand("AS-B").problems.map(problem => has_control("{problem}")) == [false, false]
+  expect problems(registry.expand("AS-B")).map(text => has_control(text)) == [false, false]
   for name in ["AS-A", "RADB::AS-A"] {
-    expect message_of(() => { _ = registry.expand(name) }) is some(text) and not has_control(text)
+    expect failure_of(() => registry.expand(name)) is some(text) and not has_control(text)
   }
 
   Mirror.put(source, file, each("", "stray", "404: Not Found"))
   for name in [source, "{source}/", "{source}2"] {
-    expect message_of(() => { _ = prefixfilter.load([name]) }) is some(text)
-      and not has_control(text)
+    expect failure_of(() => prefixfilter.load([name])) is some(text) and not has_control(text)
   }
 }
 
@@ -100,7 +95,7 @@ test "nor does one in the name of a file that can't be saved"
     with Fs, Disk, FileInfo, FileControl = FakeDisk.new() {
   Fs.write_file("filters/other.conf", "other")
   with Output = OutputFile.new(grants.writable("filters"), "new/{each_control()}.conf") {
-    expect message_of(() => prefixfilter.write(Filter.of([]), "CUST")) is some(text)
+    expect failure_of(() => prefixfilter.write(Filter.of([]), "CUST")) is some(text)
       and not has_control(text)
   }
 }

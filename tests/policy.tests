@@ -1,8 +1,9 @@
 // Expands a customer's sets under the operator's policy.
 
 import prefixfilter {
-  BadPolicyEntry, ExcludedSet, Expansion, Mirror, Output, OverCap, Policy, Prefix, Registry,
+  BadPolicyEntry, ExcludedSet, Expansion, Mirror, Output, OverCap, Policy, Registry,
 }
+import ./helpers { cidr, lets_in_just, problems }
 
 with prefixfilter
 
@@ -36,20 +37,12 @@ fn load() -> Registry {
   prefixfilter.load(["RIPE"])
 }
 
-fn cidr(text: Str) -> Prefix { Prefix.parse(text) else panic("not a prefix") }
-
-fn lets_in_just(expansion: Expansion, prefixes: Str) -> Bool {
-  expansion.filter == prefixfilter.Filter.of(prefixes.words().map(cidr))
-}
-
 fn refused(expansion: Expansion) -> List<Text> {
   expansion.refused.map(refusal => match refusal.reason {
     :range(entry) => "{refusal.prefix} for {entry}"
     :origin(number) => "{refusal.prefix} for AS{number}"
   })
 }
-
-fn problems(expansion: Expansion) -> List<Text> { expansion.problems.map(problem => "{problem}") }
 
 test "a policy fails, naming its first bad entry" {
   entry = each("10.0.0.1/8", "10.0.0.0/8^7", "AS3^+", "AS4294967296", "UPSTREAM", "")

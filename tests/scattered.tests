@@ -1,7 +1,8 @@
 // Scatters objects of every kind over several sources and files, and compares what's reported with
 // a slow model. It shares nothing with the code or its claims, so it would notice a slip in both.
 
-import prefixfilter { Mirror, Policy, Prefix }
+import prefixfilter { Mirror, Policy }
+import ./helpers { cidr }
 
 with prefixfilter
 
@@ -310,7 +311,7 @@ fn compare_expansions(
     items =
       sets.flat_map(set => (members_of(objects, set) else []).filter(it => is_allowed(set, it)))
     for block in 0..3 {
-      route = Prefix.parse(blocks[block]) else panic("not a prefix")
+      route = cidr(blocks[block])
       is_named = items.any(item => lets_in(objects, [], item, block))
       gets_in = items.any(item => lets_in(objects, policy, item, block))
       expect expansion.filter.permits(route) == gets_in

@@ -1,9 +1,9 @@
 // Expands sets whose names have a source in front, as PeeringDB writes them.
 
 import prefixfilter {
-  DamagedSet, ExcludedSet, Expansion, Filter, Listing, Mirror, Place, Policy, Prefix, Registry,
-  UnavailableSet, UnknownSet,
+  DamagedSet, ExcludedSet, Listing, Mirror, Place, Policy, Registry, UnavailableSet, UnknownSet,
 }
+import ./helpers { failure_of, lets_in_just, problems }
 
 with prefixfilter
 
@@ -28,18 +28,6 @@ fn damage(source: Str, set: Str) -> Place {
   Place { source, file: "{set}.db", line_number: 1 }
 }
 
-fn lets_in_just(expansion: Expansion, prefixes: Str) -> Bool {
-  expansion.filter == Filter.of(prefixes.words().map(it => Prefix.parse(it) else panic("a typo")))
-}
-
-fn problems(expansion: Expansion) -> List<Text> { expansion.problems.map(problem => "{problem}") }
-
-// Returns the message that expanding the set fails with.
-fn refusal(registry: Registry, set: Str) -> Text? {
-  _ = registry.expand(set) catch e { return "{e}" }
-  none
-}
-
 test "a top set may have its source in front, in either case" {
   registry = load()
   expansion = registry.expand(each("RIPE::AS-BOTH", "ripe::as-both"))
@@ -56,7 +44,7 @@ test "a top set fails if its source hasn't got it, even if the whole text is reg
     reason: :absent,
   }
 
-  expect refusal(registry, "RIPE::{name}")
+  expect failure_of(() => registry.expand("RIPE::{name}"))
     == "RIPE::{name} is unavailable, since RIPE has no set named {name}"
 }
 
@@ -68,7 +56,7 @@ test "a top set fails if its source wasn't loaded" {
     reason: :not_loaded,
   }
 
-  expect refusal(registry, "ARIN::AS-BOTH")
+  expect failure_of(() => registry.expand("ARIN::AS-BOTH"))
     == "ARIN::AS-BOTH is unavailable, since ARIN wasn't loaded"
 }
 
@@ -82,7 +70,7 @@ test "naming a source doesn't get a set whose name a more trusted one has, even 
     reason: :outranked("RIPE"),
   }
 
-  expect refusal(registry, "RADB::{name}")
+  expect failure_of(() => registry.expand("RADB::{name}"))
     == "RADB::{name} is unavailable, since RIPE is more trusted and also has a set named {name}"
 }
 

@@ -1,6 +1,7 @@
 // Loads RIPE, which has one doubtful dump, and RADB, where a stranger has registered AS-A.
 
-import prefixfilter { Expansion, Mirror, Registry }
+import prefixfilter { Mirror, Registry }
+import ./helpers { failure_of, listed, problems, skipped }
 
 with prefixfilter
 
@@ -30,25 +31,11 @@ fn load_with(dump: Str, sources: [Str] = ["RIPE", "RADB"]) -> Registry {
   prefixfilter.load(sources)
 }
 
-fn entries(expansion: Expansion) -> List<Text> {
-  (expansion.filter.ipv4 + expansion.filter.ipv6).map(entry => "{entry}")
-}
-
-fn problems(expansion: Expansion) -> List<Text> { expansion.problems.map(problem => "{problem}") }
-
-fn skipped(registry: Registry) -> List<Text> { registry.skipped.map(place => "{place}") }
-
-// Returns the message that expanding the set fails with.
-fn refusal(registry: Registry, set: Str) -> Text? {
-  _ = registry.expand(set) catch e { return "{e}" }
-  none
-}
-
 test "a damaged top set fails with its place, whether or not a later source has it" {
   registry = load_with(run_together)
   expect skipped(registry) == ["RIPE/a.db:1"]
-  expect refusal(registry, "AS-A") == "AS-A is damaged at RIPE/a.db:1"
-  expect refusal(registry, "as-b") == "AS-B is damaged at RIPE/a.db:1"
+  expect failure_of(() => registry.expand("AS-A")) == "AS-A is damaged at RIPE/a.db:1"
+  expect failure_of(() => registry.expand("as-b")) == "AS-B is damaged at RIPE/a.db:1"
   expect registry.expand(each("AS-A", "as-b")) fails prefixfilter.DamagedSet { .. }
   expect registry.expand("AS-C") fails prefixfilter.UnknownSet { name: "AS-C" }
 }
@@ -62,28 +49,28 @@ test "a damaged member adds nothing, and is reported with its place" {
   )
 
   expansion = load_with(dump).expand("AS-TOP")
-  expect entries(expansion) == ["198.51.100.0/24"]
+  expect listed(expansion.filter) == "198.51.100.0/24"
   expect expansion.sets == ["AS-TOP"]
   expect problems(expansion) == ["AS-TOP lists AS-A, which is damaged at RIPE/a.db:1"]
 }
 
 test "damage in a less trusted source doesn't count" {
   expansion = load_with(run_together, ["RADB", "RIPE"]).expand("AS-TOP")
-  expect entries(expansion) == ["198.51.100.0/24", "203.0.113.0/24"]
+  expect listed(expansion.filter) == "198.51.100.0/24 203.0.113.0/24"
   expect expansion.problems.is_empty()
 }
 
 test "a set isn't damaged if its source also has it well-formed" {
   registry = load_with("{run_together} /  / as-set: AS-A / members: AS1")
   expansion = registry.expand("AS-A")
-  expect entries(expansion) == ["192.0.2.0/24"] and expansion.problems.is_empty()
-  expect refusal(registry, "AS-B") == "AS-B is damaged at RIPE/a.db:1"
+  expect listed(expansion.filter) == "192.0.2.0/24" and expansion.problems.is_empty()
+  expect failure_of(() => registry.expand("AS-B")) == "AS-B is damaged at RIPE/a.db:1"
 }
 
 test "the first part of a set that a blank line tore in two counts" {
   registry = load_with("as-set: AS-A / members: AS1 /    / members: AS2")
   expansion = registry.expand("AS-A")
-  expect entries(expansion) == ["192.0.2.0/24"] and expansion.problems.is_empty()
+  expect listed(expansion.filter) == "192.0.2.0/24" and expansion.problems.is_empty()
   expect skipped(registry) == ["RIPE/a.db:4"]
 }
 
@@ -98,7 +85,7 @@ test "a damaged member is reported once for each set that lists it, at its first
 test "a damaged set's name doesn't change what a member of another kind means" {
   registry = load_with("as-set: AS1 RS-A /  / as-set: AS-A / members: AS1, RS-A")
   expansion = registry.expand("AS-A")
-  expect entries(expansion) == ["192.0.2.0/24"]
+  expect listed(expansion.filter) == "192.0.2.0/24"
   expect problems(expansion) == ["AS-A lists RS-A, which can't be expanded"]
 }
 
@@ -113,7 +100,7 @@ test "a comment, EOF or an object of some class is enough for a dump to load" {
   dump = each("# nothing here", "EOF", "person: X", "route: junk")
   registry = load_with(dump)
   expect skipped(registry) == if dump == "route: junk" { ["RIPE/a.db:1"] } else { [] }
-  expect entries(registry.expand("AS-A")) == ["203.0.113.0/24"]
+  expect listed(registry.expand("AS-A").filter) == "203.0.113.0/24"
 }
 
 test "a CR can't indent a continuation line" {
@@ -125,19 +112,19 @@ test "a CR can't indent a continuation line" {
 test "damage that touches a set's name shows only as a skipped object" {
   registry = load_with("as-set: AS-A\u{a0} / members: AS1")
   expansion = registry.expand("AS-A")
-  expect entries(expansion) == ["203.0.113.0/24"] and expansion.problems.is_empty()
+  expect listed(expansion.filter) == "203.0.113.0/24" and expansion.problems.is_empty()
   expect skipped(registry) == ["RIPE/a.db:1"]
   expect registry.expand("RIPE::AS-A") fails prefixfilter.UnavailableSet { reason: :absent, .. }
 }
 
 test "a set that lists nothing gives an empty filter, and no problem" {
   expansion = load_with(each("as-set: AS-A", "as-set: AS-A / membres: AS1")).expand("AS-A")
-  expect entries(expansion).is_empty() and expansion.problems.is_empty()
+  expect listed(expansion.filter).is_empty() and expansion.problems.is_empty()
 }
 
 test "an old copy of a dump counts, and its set wins if its name sorts first" {
   Mirror.put("RIPE", "a-2026.db", "as-set: AS-A\nmembers: AS2")
   registry = load_with("as-set: AS-A / members: AS1")
-  expect entries(registry.expand("AS-A")) == ["198.51.100.0/24"]
+  expect listed(registry.expand("AS-A").filter) == "198.51.100.0/24"
   expect skipped(registry) == ["RIPE/a.db:1"]
 }

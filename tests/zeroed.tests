@@ -1,6 +1,7 @@
 // A crash or an unfinished download can leave a block of zero bytes in a dump.
 
-import prefixfilter { LoadError, Mirror, Registry }
+import prefixfilter { Mirror, Registry }
+import ./helpers { failure_of, listed }
 
 with prefixfilter
 
@@ -26,29 +27,19 @@ fn load_with(ripe_dump: Str, radb_dump: Str = radb) -> Registry {
   prefixfilter.load(["RIPE", "RADB"])
 }
 
-// Returns the message that the load fails with.
-fn refusal(ripe_dump: Str, radb_dump: Str = radb) -> Text? {
-  _ = load_with(ripe_dump, radb_dump) catch LoadError(e) { return "{e}" }
-  none
-}
-
-fn entries(registry: Registry) -> List<Text> {
-  filter = registry.expand("AS-CUST").filter
-  (filter.ipv4 + filter.ipv6).map(entry => "{entry}")
-}
-
 test "a block of zeros that joins a stranger's route to the customer's origin fails the load" {
-  expect entries(load_with(ripe)) == ["192.0.2.0/24"]
+  expect listed(load_with(ripe).expand("AS-CUST").filter) == "192.0.2.0/24"
   (start, end) = (ripe.cut_text("Stranger").0.size, ripe.cut_text("Customer").0.size)
   zeroed = ripe[..start] + "\u{0}".repeat(end - start) + ripe[end..]
-  expect refusal(zeroed) == "RIPE/ripe.db:2 isn't RPSL text"
+  expect failure_of(() => load_with(zeroed)) == "RIPE/ripe.db:2 isn't RPSL text"
 }
 
 test "one zero byte fails the load, even in a comment or an object that filters don't use" {
-  expect refusal(ripe.replace("Customer", "Cust\u{0}omer")) == "RIPE/ripe.db:9 isn't RPSL text"
-  expect refusal(ripe, "# a\u{0}b\n{radb}") == "RADB/radb.db:1 isn't RPSL text"
+  expect failure_of(() => load_with(ripe.replace("Customer", "Cust\u{0}omer")))
+    == "RIPE/ripe.db:9 isn't RPSL text"
+  expect failure_of(() => load_with(ripe, "# a\u{0}b\n{radb}")) == "RADB/radb.db:1 isn't RPSL text"
   Mirror.put("RADB", "z.db", "person: X\nremarks: a\u{0}b\n")
-  expect refusal(ripe) == "RADB/z.db:2 isn't RPSL text"
+  expect failure_of(() => load_with(ripe)) == "RADB/z.db:2 isn't RPSL text"
 }
 
 test "zeros in files that aren't read don't matter, and nor do other odd bytes in a dump" {
@@ -61,5 +52,5 @@ test "zeros in files that aren't read don't matter, and nor do other odd bytes i
   Mirror.read.answer_next(:ok(concat([ripe[..middle], [0x01, 0xe9], ripe[middle..]])))
   registry = load_with("")
   expect registry.skipped.is_empty()
-  expect entries(registry) == ["192.0.2.0/24"]
+  expect listed(registry.expand("AS-CUST").filter) == "192.0.2.0/24"
 }
