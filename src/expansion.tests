@@ -1,4 +1,5 @@
-import /tests/helpers { listed }
+import prefixfilter
+import /tests/helpers { listed, load_with_stranger }
 
 // Returns a registry with these sets, and a few routes.
 fn registry_with(sets: [Str]) -> Registry {
@@ -47,4 +48,9 @@ test "sets in a cycle contribute their members once" {
 test "an unknown set fails, where an empty one gives an empty filter" {
   expect filter_for("AS-A", ["as-set: AS-A"]) == ""
   expect filter_for("as-b", ["as-set: AS-A"]) fails UnknownSet { name: "AS-B" }
+}
+
+test "a set that lists nothing gives an empty filter, and no problem" with prefixfilter {
+  expansion = load_with_stranger(each("as-set: AS-A", "as-set: AS-A / membres: AS1")).expand("AS-A")
+  expect listed(expansion.filter).is_empty() and expansion.problems.is_empty()
 }

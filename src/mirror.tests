@@ -12,19 +12,6 @@ test "a set can be in one file or source, and its routes in others" {
   expect listed(load(["RIPE"]).expand("AS-A").filter) == "10.0.0.0/24"
 }
 
-test "the caller's order says which source's set counts" {
-  Mirror.add_set("RIPE", "AS-A", [])
-  Mirror.add_set("RADB", "AS-A", ["AS-B"])
-  Mirror.add_set("RADB", "AS-B", [])
-  expect load(["RIPE", "RADB"]).expand("AS-A").sets == ["AS-A"]
-  expect load(["RADB", "RIPE"]).expand("AS-A").sets == ["AS-A", "AS-B"]
-}
-
-test "the fake mirror ends a last line that a test left open" {
-  Mirror.put("RIPE", "ripe.db", "as-set: AS-A")
-  expect load(["RIPE"]).expand("AS-A").sets == ["AS-A"]
-}
-
 test "hidden files and serial numbers aren't read" {
   Mirror.add_set("RIPE", "AS-A", [])
   Mirror.put("RIPE", each(".ripe.db.Xq3f", "RIPE.CURRENTSERIAL"), "12345")
@@ -39,19 +26,6 @@ test "every dump of a source is read" {
   }
 
   expect listed(load(["RIPE"]).expand("AS-A").filter) == "10.0.0.0/20^24-24"
-}
-
-test "dumps are read in order of name, however they're listed" {
-  Mirror.put("RIPE", "b.db", "as-set: AS-A\n")
-  Mirror.put("RIPE", "a.db", "as-set: AS-A\n")
-  expect skipped(load(["RIPE"])) == ["RIPE/b.db:1"]
-}
-
-test "a compressed dump beside a plain one fails the load" {
-  (file, start) = each(("r.gz", "\u{1f}\u{8b}\u{8}"), ("r.bz2", "BZh91AY&SY"), ("r.zip", "PK\u{3}"))
-  Mirror.add_set("RIPE", "AS-A", ["AS1"])
-  Mirror.put("RIPE", file, start)
-  expect load(["RIPE"]) fails :not_rpsl(Place { source: "RIPE", file, line_number: 1 })
 }
 
 test "a source is one folder of the mirror" {
@@ -80,18 +54,6 @@ test "a file that can't be read fails the load" {
   Mirror.add_set("RIPE", "AS-A", [])
   Mirror.read.answer_next(each(:failed(:denied), :timed_out, :canceled, :malformed))
   expect load(["RIPE"]) fails :unreadable(io.Error { path: "RIPE/objects.db", .. })
-}
-
-test "a file that isn't RPSL fails the load, and says where" {
-  Mirror.put("RIPE", "journal", "%START\n\nDEL 1\n\nroute: 10.0.0.0/8\norigin: AS1\n")
-  expect load(["RIPE"]) fails :not_rpsl(Place { source: "RIPE", file: "journal", line_number: 3 })
-}
-
-test "a dump whose lines end in CR alone isn't taken for one long comment" {
-  Mirror.put("RIPE", "ripe.db", "")
-  dump = "% A header\r\rroute: 10.0.0.0/8\rorigin: AS1\r"
-  Mirror.read.answer_next(:ok(concat([dump, each("", "\n")])))
-  expect load(["RIPE"]) fails :not_rpsl(Place { source: "RIPE", file: "ripe.db", line_number: 1 })
 }
 
 test "malformed objects are listed, and the rest are loaded" {

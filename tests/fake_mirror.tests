@@ -26,6 +26,11 @@ test "text in objects.db and an added route leave each other alone, in either or
   expect clean_filter_for("AS-B") == "192.0.2.0/24"
 }
 
+test "the fake mirror ends a last line that a test left open" {
+  Mirror.put("RIPE", "ripe.db", "as-set: AS-A")
+  expect prefixfilter.load(["RIPE"]).expand("AS-A").sets == ["AS-A"]
+}
+
 const file_names: List<Text> = ["a.db", "objects.db", "z.db"]
 
 type Choice = Int where 0 <= it < 8
