@@ -1,6 +1,6 @@
 import file_details
 import system { FakeDisk }
-import /tests/helpers { listed, skipped }
+import /tests/helpers { failure_of, listed, put_dump, skipped }
 
 with prefixfilter
 
@@ -42,6 +42,16 @@ test "a source that's absent or empty fails the load" {
   expect load(["RIPE", "RADB"]) fails :empty("RADB")
   Mirror.put("RADB", "radb.db", "")
   expect load(["RIPE", "RADB"]) fails :empty("RADB/radb.db")
+}
+
+test "the first source that has a fault gives the failure" {
+  put_dump("RIPE", "# ok")
+  expect failure_of(() => load([])) == "no sources were named"
+  expect failure_of(() => load(["RIPE", "ARIN", "a/b"]))
+    == "can't read ARIN: no such file or folder"
+  expect failure_of(() => load(["RIPE", "a/b", "ARIN"])) == "a/b isn't the name of one folder"
+  put_dump("RIPE", "stray")
+  expect failure_of(() => load(["RIPE", "a/b", "ARIN"])) == "RIPE/a.db:1 isn't RPSL text"
 }
 
 test "a source that can't be listed fails the load" {

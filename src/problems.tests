@@ -1,4 +1,5 @@
-import /tests/helpers
+import prefixfilter { Mirror }
+import /tests/helpers { lets_in_just }
 
 fn problems_of(top: Str, objects: [Str]) -> List<Text> {
   helpers.problems(registry_of(objects).expand(top))
@@ -41,6 +42,40 @@ test "an unsupported member is reported, and adds nothing" {
   expect problems_of("AS-A", objects) == [
     "AS-A lists 10.0.0.0/24, which can't be expanded",
     "AS-A lists AS1^24, which can't be expanded",
+  ]
+}
+
+test "cycles come first, and then each set's members, with its mp-members last" with prefixfilter {
+  Mirror.put(
+    "RIPE",
+    "a.db",
+    """
+      route-set: RS-TOP
+      mp-members: 2001:db8::/32
+      members: AS-SUB, AS-UP, ARIN::AS-SUB, AS-HURT, AS1^24, AS7, RS-GONE
+
+      as-set: AS-SUB
+      members: AS1, AS8, AS-SUB
+
+      as-set: AS-HURT junk
+
+      route: 192.0.2.0/24
+      origin: AS1
+      """,
+  )
+
+  expansion = prefixfilter.load(["RIPE"]).expand("RS-TOP", Policy.new(["AS-UP"]))
+  expect lets_in_just(expansion, "192.0.2.0/24")
+  expect helpers.problems(expansion) == [
+    "AS-SUB lists itself",
+    "RS-TOP lists AS-UP, which the policy excludes",
+    "RS-TOP lists ARIN::AS-SUB, which is unavailable, since ARIN wasn't loaded",
+    "RS-TOP lists AS-HURT, which is damaged at RIPE/a.db:8",
+    "RS-TOP lists AS1^24, which can't be expanded",
+    "RS-TOP lists AS7, which isn't registered",
+    "RS-TOP lists RS-GONE, which isn't registered",
+    "RS-TOP lists 2001:db8::/32, which isn't registered",
+    "AS-SUB lists AS8, which isn't registered",
   ]
 }
 

@@ -79,6 +79,21 @@ fn outcome_of(dump: [u8], sources: [Str] = ["RIPE"]) -> Outcome {
 
 expect outcome_of(whole) == :exact
 
+test "a dump with several faults fails for a zero byte, then a stray line, then a cut" {
+  cut_short = "RIPE/a.db doesn't end with a line break, so it may have been cut short"
+  (dump, message) = each(
+    ("404: Not Found", cut_short),
+    ("EOF", cut_short),
+    ("stray", "RIPE/a.db:1 isn't RPSL text"),
+    ("stray\n\n# a\u{0}b\n", "RIPE/a.db:3 isn't RPSL text"),
+  )
+
+  // Putting the dump would add a line break to it.
+  Mirror.put("RIPE", "a.db", "")
+  Mirror.read.answer_next(:ok(copy dump.bytes))
+  expect failure_of(() => prefixfilter.load(["RIPE"])) == message
+}
+
 // Cuts, and blank lines that are lost or added.
 
 test "wherever a dump is cut, no stranger gets in, and only a cut between lines can go unseen" {

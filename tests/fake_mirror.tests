@@ -2,7 +2,7 @@
 
 import prefixfilter { Mirror, UnknownSet }
 import tasks
-import ./helpers { listed }
+import ./helpers { listed, skipped }
 
 with prefixfilter
 
@@ -24,6 +24,13 @@ test "text in objects.db and an added route leave each other alone, in either or
   Mirror.put("RIPE", "objects.db", "as-set: AS-B\nmembers: AS1")
   expect clean_filter_for("AS-A") fails UnknownSet { name: "AS-A" }
   expect clean_filter_for("AS-B") == "192.0.2.0/24"
+}
+
+test "the added objects' dump gets as many pluses as it needs to have a free name" {
+  Mirror.put("RIPE", "objects.db", "# a")
+  Mirror.put("RIPE", "objects.db+", "# b")
+  Mirror.add_route("RIPE", "10.1.0.0/8", "AS1")
+  expect skipped(prefixfilter.load(["RIPE"])) == ["RIPE/objects.db++:1"]
 }
 
 test "the fake mirror ends a last line that a test left open" {

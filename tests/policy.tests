@@ -158,6 +158,19 @@ test "refused prefixes are in order, each with the first range that matches, and
     """
 }
 
+test "entries and refused prefixes are by address, then shortest first, however they're registered" {
+  registered = "::/0 11.0.0.0/8 10.0.0.0/24 10.0.0.0/8 9.0.0.0/24 10.0.1.0/24 10.0.0.0/22"
+  for block in registered.words() { Mirror.add_route("RIPE", block, "AS1") }
+  Mirror.add_set("RIPE", "AS-A", ["AS1"])
+  registry = prefixfilter.load(["RIPE"])
+  expect registry.expand("AS-A").filter.ipv4.map(entry => "{entry}")
+    == ["9.0.0.0/24", "10.0.0.0/7^8-8", "10.0.0.0/22", "10.0.0.0/23^24-24"]
+
+  in_order = "9.0.0.0/24 10.0.0.0/8 10.0.0.0/22 10.0.0.0/24 10.0.1.0/24 11.0.0.0/8 ::/0"
+  expect registry.expand("AS-A", Policy.new(["AS1"])).refused.map(refusal => refusal.prefix)
+    == in_order.words().map(cidr)
+}
+
 test "a filter that's at its caps is unchanged" {
   registry = load()
   expect registry.expand("AS-CUST", Policy.new(strict(), ipv4_cap: 3, ipv6_cap: 1))
