@@ -11,13 +11,13 @@ pub fn combine(take sources: List<Source>) -> Registry {
   }
 
   claim keeps_to_sources(result, sources) by { sources_are_kept_to(result, sources) }
+  claim answers_as(result, sources) by { names_are_answered(result, sources) }
 
-  var sets = Map<Text, List<Member>>(), damaged = Map<Text, Place>()
-  var catalogs = List<Catalog>()
+  names: List<Text> = sources.map(source => source.name.upper_ascii())
+  var sets = Map<Text, List<Holding>>()
   var origins = Map<u32, List<Prefix>>(), routes = List<Route>(), skipped = List<Place>()
   for at, source in take sources {
-    invariant are_sets_of(sets, damaged, (old sources)[..at])
-    invariant are_catalogs_of(catalogs, (old sources)[..at])
+    invariant are_sets_of(sets, (old sources)[..at])
 
     // What the earlier sources gave an AS number outlasts the later ones.
     invariant are_origins_of(origins, (old sources)[..at])
@@ -27,65 +27,80 @@ pub fn combine(take sources: List<Source>) -> Registry {
 
     invariant skipped == (old sources)[..at].flat_map(earlier => earlier.skipped)
 
-    add_sets(edit sets, edit damaged, source)
-    catalogs.push(catalog_of(source))
+    add_sets(edit sets, source, rank: at)
     add_origins(edit origins, source)
     routes.extend(source.routes)
     skipped.extend(source.skipped)
   }
 
-  Registry { sets, damaged, catalogs, origins, routes: RouteIndex.of(routes), skipped }
+  Registry { sources: names, sets, origins, routes: RouteIndex.of(routes), skipped }
 }
 
 // Whether the registry has all that these sources do, and nothing else.
 pub spec fn is_made_of(registry: Registry, sources: [Source]) -> Bool {
-  are_sets_of(registry.sets, registry.damaged, sources)
-    and are_catalogs_of(registry.catalogs, sources)
+  registry.sources.size == sources.size
+    and (every rank, source in sources { is_named(source, registry.sources[rank]) })
+    and are_sets_of(registry.sets, sources)
     and are_origins_of(registry.origins, sources)
     and (every route: Route { registry.routes.has(route) == is_registered(sources, route) })
     and registry.skipped == sources.flat_map(source => source.skipped)
 }
 
-// Whether these are the sources' sets, each as it is in the first of them that knows its name.
-spec fn are_sets_of(
-  sets: Map<Text, List<Member>>,
-  damaged: Map<Text, Place>,
-  sources: [Source],
-) -> Bool {
-  (every name: Text {
-    (sets.has(name) or damaged.has(name)) == any source in sources { source.knows_set(name) }
+spec fn are_sets_of(sets: Map<Text, List<Holding>>, sources: [Source]) -> Bool {
+  every name: Text { are_holdings_of(holdings_in(sets, name), name, sources) }
+}
+
+spec fn holdings_in(sets: Map<Text, List<Holding>>, name: Text) -> [Holding] {
+  if sets.get(name) is some(holdings) { holdings } else { [] }
+}
+
+// Whether there's a holding for each source that knows the name, in their order, and no other.
+spec fn are_holdings_of(holdings: [Holding], name: Text, sources: [Source]) -> Bool {
+  (every it in holdings {
+    it.rank < sources.size and is_as_in(sources[it.rank], name, it.contents)
   })
-    and (every name: Text { not (sets.has(name) and damaged.has(name)) })
+    and (every rank, source in sources {
+      if source.knows_set(name) {
+        any it in holdings { it.rank == rank }
+      }
+    })
+    and every i in 0..holdings.size {
+      every j in 0..i { holdings[j].rank < holdings[i].rank }
+    }
+}
+
+spec fn is_as_in(source: Source, name: Text, contents: Contents) -> Bool {
+  match contents {
+    :members(members) => source.has_set(name)
+      and every member: Member { members.has(member) == source.has_member(name, member) }
+    :damaged(place) => is_damaged_in(source, name, place)
+  }
+}
+
+// Whether each name, with a source or without, gets the answer that these sources call for, and
+// each set has the members that it has in the first of them that knows its name.
+pub spec fn answers_as(registry: Registry, sources: [Source]) -> Bool {
+  (every written: Text {
+    if cut_source(written) is some((named, name)) {
+      is_answer(sources, named, name, registry.look_up(written))
+    } else {
+      is_plain_answer(sources, written, registry.look_up(written))
+    }
+  })
     and every name: Text {
-      every i, source in sources {
-        if source.knows_set(name) and every j in 0..i { not sources[j].knows_set(name) } {
-          is_as_in(source, name, sets.get(name), damaged.get(name))
+      every i, first in sources {
+        if is_first_with(sources, i, name) {
+          registry.has_set(name) == first.has_set(name) and every member: Member {
+            registry.members(name).has(member) == first.has_member(name, member)
+          }
         }
       }
     }
 }
 
-// A set is damaged only if its source doesn't also have it well-formed.
-spec fn is_as_in(source: Source, name: Text, members: List<Member>?, damage: Place?) -> Bool {
-  if source.has_set(name) {
-    damage is none
-      and members is some(found)
-      and every member: Member { found.has(member) == source.has_member(name, member) }
-  } else {
-    members is none and damage == source.skipped_sets.get(name)
-  }
-}
-
-spec fn are_catalogs_of(catalogs: [Catalog], sources: [Source]) -> Bool {
-  catalogs.size == sources.size
-    and every i, source in sources { is_catalog_of(catalogs[i], source) }
-}
-
-spec fn is_catalog_of(catalog: Catalog, source: Source) -> Bool {
-  catalog.source == source.name.upper_ascii() and every name: Text {
-    catalog.sets.has(name) == source.has_set(name)
-      and catalog.skipped_sets.get(name) == source.skipped_sets.get(name)
-  }
+proof fn names_are_answered(registry: Registry, sources: [Source]) {
+  require is_made_of(registry, sources)
+  claim answers_as(registry, sources)
 }
 
 // Whether each of the registry's sets is from the first source whose dumps give a set that name.
@@ -93,9 +108,9 @@ pub spec fn heeds_trust(registry: Registry, sources: [Source]) -> Bool {
   every name: Text {
     every i, source in sources {
       is_first = source.mentions_set(name) and every j in 0..i { not sources[j].mentions_set(name) }
-      if is_first and registry.sets.has(name) {
+      if is_first and registry.has_set(name) {
         source.has_set(name) and every member: Member {
-          registry.sets[name].has(member) == source.has_member(name, member)
+          registry.members(name).has(member) == source.has_member(name, member)
         }
       }
     }
@@ -106,6 +121,7 @@ proof fn trust_is_heeded(registry: Registry, sources: [Source]) {
   require is_made_of(registry, sources), every source in sources { holds_its_dumps(source) }
   claim heeds_trust(registry, sources)
 
+  names_are_answered(registry, sources)
   prove every i in 0..sources.size {
     every name: Text { sources[i].knows_set(name) == sources[i].mentions_set(name) }
   } by {
@@ -131,23 +147,7 @@ proof fn sources_are_kept_to(registry: Registry, sources: [Source]) {
   require is_made_of(registry, sources)
   claim keeps_to_sources(registry, sources)
 
-  prove every name: Text {
-    every i in 0..sources.size {
-      if registry.catalogs[i].sets.has(name) and is_first_with(registry.catalogs, i, name) {
-        is_as_in(sources[i], name, registry.sets.get(name), registry.damaged.get(name))
-      }
-    }
-  }
-
-  prove every named: Text, name: Text {
-    if registry.look_up_in(named, name) is :found {
-      any source in sources {
-        source.name.upper_ascii() == named and source.has_set(name) and every member: Member {
-          registry.members(name).has(member) == source.has_member(name, member)
-        }
-      }
-    }
-  }
+  names_are_answered(registry, sources)
 }
 
 // Whether these are the sources' AS numbers, each with its routes from all of them.
@@ -173,45 +173,27 @@ spec fn is_registered(sources: [Source], route: Route) -> Bool {
   any source in sources { source.routes.has(route) }
 }
 
-fn add_sets(edit sets: Map<Text, List<Member>>, edit damaged: Map<Text, Place>, source: Source) {
-  claim every name: Text {
-    if (old sets).has(name) or (old damaged).has(name) {
-      sets.get(name) == (old sets).get(name) and damaged.get(name) == (old damaged).get(name)
-    } else {
-      is_as_in(source, name, sets.get(name), damaged.get(name))
-    }
-  }
-
+// This is where the order of trust is kept: a source's holdings go after those of earlier sources.
+fn add_sets(edit sets: Map<Text, List<Holding>>, source: Source, rank: Size) {
   // Each list of members is moved out, since copying them all would slow the load.
-  var unplaced = source.sets()
-  spec own = unplaced
-  for name, edit members in unplaced {
-    invariant every other: Text {
-      is_new = not _rest.has(other) and not (old sets).has(other) and not damaged.has(other)
-      sets.get(other) == if is_new { own.get(other) } else { (old sets).get(other) }
-    }
-
-    if not sets.has(name) and not damaged.has(name) { sets[name] = replace(edit members, []) }
+  var own = source.sets()
+  for name, edit members in own {
+    add_holding(edit sets, name, Holding { rank, contents: :members(replace(edit members, [])) })
   }
 
   for name, place in source.skipped_sets {
-    invariant every other: Text {
-      is_new = not _rest.has(other) and not sets.has(other) and not (old damaged).has(other)
-      damaged.get(other)
-        == if is_new { source.skipped_sets.get(other) } else { (old damaged).get(other) }
+    if not own.has(name) {
+      add_holding(edit sets, name, Holding { rank, contents: :damaged(place) })
     }
-
-    if not sets.has(name) and not damaged.has(name) { damaged[name] = place }
   }
 }
 
-fn catalog_of(source: Source) -> Catalog {
-  claim is_catalog_of(result, source)
-
-  Catalog {
-    source: source.name.upper_ascii(),
-    sets: source.set_names(),
-    skipped_sets: source.skipped_sets,
+// Most names have just one holding, so a new list has no room to spare.
+fn add_holding(edit sets: Map<Text, List<Holding>>, name: Str, take holding: Holding) {
+  if edit sets.get(name) is some(holdings) {
+    holdings.push(holding)
+  } else {
+    sets[name] = [holding]
   }
 }
 

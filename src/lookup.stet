@@ -26,43 +26,15 @@ fn UnavailableSet.why(self) -> Text {
   }
 }
 
-// The names that one source gives to sets. `source` is in upper case.
-type Catalog { source: Text, sets: Set<Text>, skipped_sets: Map<Text, Place> }
-
-fn Catalog.knows(self, name: Str) -> Bool { @sets.has(name) or @skipped_sets.has(name) }
-
 // A name that's found stands for the registry's set with its plain name.
 type Lookup = found | unknown | damaged(Place) | unavailable(UnavailableSet)
 
 fn Registry.look_up(self, written: Str) -> Lookup {
-  claim result
-    == if cut_source(written) is some((source, name)) {
-      @look_up_in(source, name)
-    } else if @damaged.get(written) is some(place) {
-      :damaged(place)
-    } else if @sets.has(written) {
-      :found
-    } else {
-      :unknown
-    }
-
-  claim if result is :found { @sets.has(plain_name(written)) }
+  claim if result is :found { @has_set(plain_name(written)) }
 
   if cut_source(written) is some((source, name)) { return @look_up_in(source, name) }
-  if @damaged.get(written) is some(place) { return :damaged(place) }
-  if @has_set(written) { :found } else { :unknown }
-}
-
-// Returns the name to follow for a member, or none if its source rules that out. A plain name isn't
-// looked up here, so that following one costs nothing extra.
-fn Registry.name_to_follow(self, written: Str) -> Str? {
-  from written
-  claim every name: Text {
-    (result == name and @sets.has(name)) == @stands_for(written, name)
-  }
-
-  (source, name) = cut_source(written) else return written
-  if @look_up_in(source, name) is :found { name } else { none }
+  first = @holdings(written).first() else return :unknown
+  if first.contents is :damaged(place) { :damaged(place) } else { :found }
 }
 
 spec fn Registry.stands_for(self, written: Str, set: Str) -> Bool {
@@ -72,16 +44,13 @@ spec fn Registry.stands_for(self, written: Str, set: Str) -> Bool {
 // Naming a source doesn't get around the order of trust. If it did, anyone who can edit a set
 // could bring in a namesake of a more trusted source's set.
 fn Registry.look_up_in(self, source: Str, name: Str) -> Lookup {
-  claim is_answer(@catalogs, source, name, result)
+  holdings = @holdings(name)
+  own = holdings.find_where(it => @sources[it.rank] == source)
+    else return unavailable(source, name, if @sources.has(source) { :absent } else { :not_loaded })
 
-  own = @catalogs.first_where(it => it.source == source and it.knows(name)) else {
-    is_loaded = @catalogs.any(it => it.source == source)
-    return unavailable(source, name, if is_loaded { :absent } else { :not_loaded })
-  }
-
-  if not own.sets.has(name) { return :damaged(own.skipped_sets[name]) }
-  if @catalogs.first_where(it => it.knows(name)) is some(first) and first.source != source {
-    return unavailable(source, name, :outranked(first.source))
+  if holdings[own].contents is :damaged(place) { return :damaged(place) }
+  if own > 0 {
+    return unavailable(source, name, :outranked(@sources[holdings[0].rank]))
   }
 
   :found
@@ -91,43 +60,58 @@ fn unavailable(source: Str, name: Str, reason: Unavailability) -> Lookup {
   :unavailable(UnavailableSet { source, name, reason })
 }
 
-// Whether this is what to say of that source's set. Only one answer fits.
-spec fn is_answer(catalogs: [Catalog], source: Str, name: Str, answer: Lookup) -> Bool {
+// Whether this is what to say of a plain name, if these sources were loaded. Only one answer fits.
+spec fn is_plain_answer(sources: [Source], name: Text, answer: Lookup) -> Bool {
   match answer {
-    :found => any i, own in catalogs {
-      own.source == source and own.sets.has(name) and is_first_with(catalogs, i, name)
+    :found => any i, first in sources { is_first_with(sources, i, name) and first.has_set(name) }
+    :unknown => every source in sources { not source.knows_set(name) }
+    :damaged(place) => any i, first in sources {
+      is_first_with(sources, i, name) and is_damaged_in(first, name, place)
+    }
+    :unavailable(_) => false
+  }
+}
+
+// The same, for a name with the source `named` in front.
+spec fn is_answer(sources: [Source], named: Text, name: Text, answer: Lookup) -> Bool {
+  match answer {
+    :found => any i, own in sources {
+      is_named(own, named) and own.has_set(name) and is_first_with(sources, i, name)
     }
     :unknown => false
-    :damaged(place) => any i, own in catalogs {
-      speaks_for(catalogs, i, source, name)
-        and not own.sets.has(name)
-        and own.skipped_sets.get(name) == place
+    :damaged(place) => any i, own in sources {
+      speaks_for(sources, i, named, name) and is_damaged_in(own, name, place)
     }
-    :unavailable(set) => set.source == source and set.name == name and match set.reason {
-      :not_loaded => every catalog in catalogs { catalog.source != source }
-      :absent => (any catalog in catalogs { catalog.source == source })
-        and every catalog in catalogs { not (catalog.source == source and catalog.knows(name)) }
-      :outranked(other) => other != source
-        and (any i, own in catalogs {
-          speaks_for(catalogs, i, source, name) and own.sets.has(name)
-        })
-        and any i, first in catalogs { first.source == other and is_first_with(catalogs, i, name) }
+    :unavailable(set) => set.source == named and set.name == name and match set.reason {
+      :not_loaded => every source in sources { not is_named(source, named) }
+      :absent => (any source in sources { is_named(source, named) })
+        and every source in sources { not (is_named(source, named) and source.knows_set(name)) }
+      :outranked(other) => other != named
+        and (any i, own in sources { speaks_for(sources, i, named, name) and own.has_set(name) })
+        and any i, first in sources { is_named(first, other) and is_first_with(sources, i, name) }
     }
   }
 }
 
-spec fn is_first_with(catalogs: [Catalog], at: Int, name: Str) -> Bool {
-  0 <= at < catalogs.size
-    and catalogs[at].knows(name)
-    and every i in 0..at { not catalogs[i].knows(name) }
+spec fn is_named(source: Source, named: Text) -> Bool { source.name.upper_ascii() == named }
+
+// A set is damaged only if its source doesn't also have it well-formed.
+spec fn is_damaged_in(source: Source, name: Text, place: Place) -> Bool {
+  not source.has_set(name) and source.skipped_sets.get(name) == place
 }
 
-// A source has several catalogs if it was loaded twice, or from folders that differ only in case.
-spec fn speaks_for(catalogs: [Catalog], at: Int, source: Str, name: Str) -> Bool {
-  0 <= at < catalogs.size
-    and catalogs[at].source == source
-    and catalogs[at].knows(name)
+spec fn is_first_with(sources: [Source], at: Int, name: Text) -> Bool {
+  0 <= at < sources.size
+    and sources[at].knows_set(name)
+    and every i in 0..at { not sources[i].knows_set(name) }
+}
+
+// Several sources have one name if it was loaded twice, or from folders that differ only in case.
+spec fn speaks_for(sources: [Source], at: Int, named: Text, name: Text) -> Bool {
+  0 <= at < sources.size
+    and is_named(sources[at], named)
+    and sources[at].knows_set(name)
     and every i in 0..at {
-      not (catalogs[i].source == source and catalogs[i].knows(name))
+      not (is_named(sources[i], named) and sources[i].knows_set(name))
     }
 }

@@ -57,6 +57,7 @@ pub fn load(sources: [Str]) -> Registry fails LoadError uses Mirror {
     any loaded: List<Source> {
       are_loaded(sources, loaded)
         and registry.is_made_of(result, loaded)
+        and registry.answers_as(result, loaded)
         and registry.heeds_trust(result, loaded)
         and registry.keeps_to_sources(result, loaded)
     }

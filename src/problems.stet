@@ -40,8 +40,9 @@ fn Registry.cycles(self, sets: [Text]) -> List<List<Text>> {
   references = graph.Graph.of(sets, (edges, set) => {
     for member in @members(set) {
       :set(written) = member else continue
-      name = @name_to_follow(written) else continue
-      if numbers.get(name) is some(number) { edges.add(number) }
+      if @look_up(written) is :found and numbers.get(plain_name(written)) is some(number) {
+        edges.add(number)
+      }
     }
   })
 
@@ -150,7 +151,7 @@ spec fn Registry.reports_members(self, sets: [Text], policy: Policy, problems: [
 }
 
 spec fn Registry.lacks(self, member: Member) -> Bool {
-  member is :set(name) and not has_source(name) and not @sets.has(name) and not @damaged.has(name)
+  member is :set(name) and not has_source(name) and @holdings(name).is_empty()
     or member is :origin(number) and not @origins.has(number)
     or member is :routes(_) and every route: Route { not @names(member, route) }
 }

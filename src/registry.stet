@@ -1,4 +1,4 @@
-// Combines several sources, and answers what each member of a set stands for.
+// Holds a mirror's sets and routes, and answers what each member of a set stands for.
 
 part combining, expansion, lookup, problems
 
@@ -14,39 +14,46 @@ import ./source { Place, Route, Source, holds_its_dumps, no_set_is_overlooked }
 
 // The sets and routes of a mirror. Load it once, and use it for every customer.
 pub type Registry {
-  sets: Map<Text, List<Member>>,
-  // The sets that their first source has only in a skipped object, and where that is.
-  damaged: Map<Text, Place>,
-  // What each source has, with the most trusted first.
-  catalogs: List<Catalog>,
+  // The sources' names, in upper case, with the most trusted first.
+  sources: List<Text>,
+  // For each name, what every source that knows it has, with the most trusted first.
+  sets: Map<Text, List<Holding>>,
+  // The routes are kept twice, for speed: by origin for AS numbers, and by prefix for ranges.
   origins: Map<u32, List<Prefix>>,
   routes: RouteIndex,
-  // The objects that were left out as malformed or repeated.
+  // The objects that were skipped as malformed or repeated.
   pub readonly skipped: List<Place>,
 }
-  claim every name: Text { not (@sets.has(name) and @damaged.has(name)) }
-  claim every name: Text {
-    every i, catalog in @catalogs {
-      if catalog.sets.has(name) and is_first_with(@catalogs, i, name) { @sets.has(name) }
-    }
-  }
 
-fn Registry.has_set(self, name: Str) -> Bool {
-  claim result == @sets.has(name)
+// What one source has under a set's name. `rank` is that source's position in `sources`.
+type Holding { rank: Size, contents: Contents }
 
-  @sets.has(name)
+// A set is damaged if its source has it only in skipped objects, and the place is the first one's.
+type Contents = members(List<Member>) | damaged(Place)
+
+fn Registry.holdings(self, name: Str) -> [Holding] {
+  from self
+
+  if @sets.get(name) is some(holdings) { holdings } else { [] }
 }
 
-// A set that doesn't exist has no members.
+// Only a name's first holding is ever expanded, and only if it isn't damaged.
+spec fn Registry.has_set(self, name: Str) -> Bool {
+  @holdings(name).first() is some(first) and first.contents is :members(_)
+}
+
+// A set that's unknown or damaged has no members.
 fn Registry.members(self, set: Str) -> [Member] {
   from self
 
   // The claims about expansion see a set through this function, so it has to hide nothing.
   claim every member: Member {
-    result.has(member) == (@sets.has(set) and @sets[set].has(member))
+    result.has(member)
+      == (@has_set(set) and @sets[set][0].contents is :members(members) and members.has(member))
   }
 
-  if @sets.get(set) is some(members) { members } else { [] }
+  first = @holdings(set).first() else return []
+  if first.contents is :members(members) { members } else { [] }
 }
 
 // Whether this member itself, and not by way of another set, names the route object.
@@ -123,7 +130,7 @@ spec fn Registry.enters(self, written: Str, policy: Policy) -> Bool {
 // Returns the plain names of `top` and the sets below it, nearest first. It doesn't recurse, so any
 // depth is fine.
 fn Registry.sets_under(self, top: Str, policy: Policy) -> List<Text> {
-  require @has_set(top), not policy.excludes(top)
+  proved require @has_set(top), not policy.excludes(top)
   claim @reaches_exactly(top, policy, result)
   claim terminates
 
@@ -149,8 +156,8 @@ fn Registry.sets_under(self, top: Str, policy: Policy) -> List<Text> {
       }
 
       :set(written) = member else continue
-      name = @name_to_follow(written) else continue
-      if @has_set(name) and not policy.excludes(name) and seen.add(name) {
+      name = plain_name(written)
+      if @look_up(written) is :found and not policy.excludes(name) and seen.add(name) {
         prove @lists(found[done], name)
         found.push(name)
       }

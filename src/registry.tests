@@ -11,7 +11,7 @@ test "a set comes from the first source that has it, and routes from all of them
   ])
 
   both = ["10.0.0.0/24", "10.0.1.0/24"].map(text => Route { prefix: cidr(text), origin: 1 })
-  expect registry.members("AS-A") == [:origin(1)] and registry.has_set("AS-B")
+  expect registry.members("AS-A") == [:origin(1)] and registry.look_up("AS-B") == :found
   expect registry.routes_of([:origin(1)]) == both
   expect registry.routes_of([:routes(range("10.0.0.0/8^+"))]) == both
 }

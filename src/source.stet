@@ -207,15 +207,6 @@ spec fn SetObject.trusts(self, applicant: Applicant) -> Bool {
   any name in @trusted_maintainers { name == "ANY" or applicant.maintainers.has(name) }
 }
 
-pub fn Source.set_names(self) -> Set<Text> {
-  claim every name: Text { result.has(name) == @has_set(name) }
-
-  var names = Set<Text>()
-  names.reserve(@set_objects.size)
-  for name, _ in @set_objects { names.add(name) }
-  names
-}
-
 // Returns each set's members, once each: those that it lists, and the applicants that it admits.
 // Applicants never cross sources, since a maintainer's name in another may belong to someone else.
 pub fn Source.sets(self) -> Map<Text, List<Member>> {
