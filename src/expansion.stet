@@ -131,7 +131,7 @@ pub fn Registry.expand(self, top_set: Str, policy: Policy = Policy.empty()) -> E
     :found => {}
   }
 
-  sets = @sets_under(top, policy)
+  (sets, links) = @sets_under(top, policy)
   (admitted, refused) = policy.judge(@routes_in(sets))
   policy.check_caps(admitted)
   prove every family: Family, taken: List<Prefix> {
@@ -143,7 +143,7 @@ pub fn Registry.expand(self, top_set: Str, policy: Policy = Policy.empty()) -> E
     no_more_than_counted(taken, admitted, family)
   }
 
-  problems = @cycles(sets).map(cycle => Problem.cycle(cycle)) + @member_problems(sets, policy)
+  problems = cycles_among(sets, links) + @member_problems(sets, policy)
   Expansion { filter: Filter.of(admitted), sets, problems, refused }
 }
 

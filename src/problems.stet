@@ -34,24 +34,13 @@ pub Problem is Shown {
 }
 
 // Cycles that share a set are reported as one, since a tangle of sets can have exponentially many.
-fn Registry.cycles(self, sets: [Text]) -> List<List<Text>> {
-  var numbers = Map<Text, Int>()
-  for number, set in sets { numbers[set] = number }
-  references = graph.Graph.of(sets, (edges, set) => {
-    for member in @members(set) {
-      :set(written) = member else continue
-      if @look_up(written) is :found and numbers.get(plain_name(written)) is some(number) {
-        edges.add(number)
-      }
-    }
-  })
-
+fn cycles_among(sets: [Text], links: Graph) -> List<Problem> {
   var groups = Map<Int, List<Text>>()
-  for number, cycle in references.cycles() {
-    if cycle is some(group) { groups.get_or_insert(group, []).push(sets[number]) }
+  for position, cycle in links.cycles() {
+    if cycle is some(group) { groups.get_or_insert(group, []).push(sets[position]) }
   }
 
-  groups.values()
+  groups.values().map(cycle => Problem.cycle(cycle))
 }
 
 fn Registry.is_missing(self, member: Member) -> Bool {

@@ -2,7 +2,7 @@
 
 part combining, expansion, lookup, problems
 
-import graph
+import graph { Graph }
 import ./entry { Entry }
 import ./filter { Filter }
 import ./member { Member, cut_source, has_source, plain_name }
@@ -127,19 +127,19 @@ spec fn Registry.enters(self, written: Str, policy: Policy) -> Bool {
   @look_up(written) is :found and not policy.excludes(plain_name(written))
 }
 
-// Returns the plain names of `top` and the sets below it, nearest first. It doesn't recurse, so any
-// depth is fine.
-fn Registry.sets_under(self, top: Str, policy: Policy) -> List<Text> {
+// Returns the plain names of `top` and the sets below it, nearest first, and a graph of which lists
+// which, by their positions. It doesn't recurse, so any depth is fine.
+fn Registry.sets_under(self, top: Str, policy: Policy) -> (List<Text>, Graph) {
   proved require @has_set(top), not policy.excludes(top)
-  claim @reaches_exactly(top, policy, result)
+  claim @reaches_exactly(top, policy, result.0)
   claim terminates
 
-  var found: List<Text> = [top], seen = Set<Text>(), done = 0
-  seen.add(top)
+  var found: List<Text> = [top], positions = Map<Text, Size>(), links = Graph.new(), done = 0
+  positions[top] = 0
   while done < found.size {
     decreases @sets.size - done
     invariant 0 <= done <= found.size and @descends_from(top, found)
-    invariant every name: Text { seen.has(name) == found.has(name) }
+    invariant are_positions_in(positions, found)
     invariant every set in found { not policy.excludes(set) }
     invariant every i in 0..done { @has_member_sets_in(found[i], policy, found) }
 
@@ -149,7 +149,7 @@ fn Registry.sets_under(self, top: Str, policy: Policy) -> List<Text> {
     members = @members(copy found[done])
     for at, member in members {
       invariant earlier.is_prefix_of(found) and @descends_from(top, found)
-      invariant every name: Text { seen.has(name) == found.has(name) }
+      invariant are_positions_in(positions, found)
       invariant every set in found { not policy.excludes(set) }
       invariant every passed in members[..at] {
         if passed is :set(written) and @enters(written, policy) { found.has(plain_name(written)) }
@@ -157,14 +157,25 @@ fn Registry.sets_under(self, top: Str, policy: Policy) -> List<Text> {
 
       :set(written) = member else continue
       name = plain_name(written)
-      if @look_up(written) is :found and not policy.excludes(name) and seen.add(name) {
+      if @look_up(written) is not :found or policy.excludes(name) { continue }
+      position = positions.get_or_insert(name, found.size)
+      links.add(position)
+      if position == found.size {
         prove @lists(found[done], name)
         found.push(name)
       }
     }
 
+    links.end_node()
     done += 1
   }
 
-  found
+  (found, links)
+}
+
+spec fn are_positions_in(positions: Map<Text, Size>, sets: [Text]) -> Bool {
+  every name: Text {
+    positions.has(name) == sets.has(name)
+      and if positions.get(name) is some(position) { position < sets.size }
+  }
 }

@@ -42,7 +42,7 @@ test "each set below the top is found once, whatever leads back to it" {
     "as-set: AS-BOTTOM; members: AS-TOP",
   ])
 
-  expect registry.sets_under("AS-TOP", Policy.empty())
+  expect registry.sets_under("AS-TOP", Policy.empty()).0
     == ["AS-TOP", "AS-LEFT", "AS-RIGHT", "AS-BOTTOM"]
 }
 
