@@ -14,7 +14,7 @@ pub fn combine(take sources: List<Source>) -> Registry {
   claim answers_as(result, sources) by { names_are_answered(result, sources) }
 
   names: List<Text> = sources.map(source => source.name.upper_ascii())
-  var sets = Map<Text, List<Holding>>()
+  var sets = Map<Text, Namesakes>()
   var origins = Map<u32, List<Prefix>>(), routes = List<Route>(), skipped = List<Place>()
   for at, source in take sources {
     invariant are_sets_of(sets, (old sources)[..at])
@@ -46,12 +46,12 @@ pub spec fn is_made_of(registry: Registry, sources: [Source]) -> Bool {
     and registry.skipped == sources.flat_map(source => source.skipped)
 }
 
-spec fn are_sets_of(sets: Map<Text, List<Holding>>, sources: [Source]) -> Bool {
+spec fn are_sets_of(sets: Map<Text, Namesakes>, sources: [Source]) -> Bool {
   every name: Text { are_holdings_of(holdings_in(sets, name), name, sources) }
 }
 
-spec fn holdings_in(sets: Map<Text, List<Holding>>, name: Text) -> [Holding] {
-  if sets.get(name) is some(holdings) { holdings } else { [] }
+spec fn holdings_in(sets: Map<Text, Namesakes>, name: Text) -> [Holding] {
+  if sets.get(name) is some(namesakes) { [namesakes.first] + namesakes.later } else { [] }
 }
 
 // Whether there's a holding for each source that knows the name, in their order, and no other.
@@ -174,7 +174,7 @@ spec fn is_registered(sources: [Source], route: Route) -> Bool {
 }
 
 // This is where the order of trust is kept: a source's holdings go after those of earlier sources.
-fn add_sets(edit sets: Map<Text, List<Holding>>, source: Source, rank: Size) {
+fn add_sets(edit sets: Map<Text, Namesakes>, source: Source, rank: Size) {
   // Each list of members is moved out, since copying them all would slow the load.
   var own = source.sets()
   for name, edit members in own {
@@ -188,12 +188,11 @@ fn add_sets(edit sets: Map<Text, List<Holding>>, source: Source, rank: Size) {
   }
 }
 
-// Most names have just one holding, so a new list has no room to spare.
-fn add_holding(edit sets: Map<Text, List<Holding>>, name: Str, take holding: Holding) {
-  if edit sets.get(name) is some(holdings) {
-    holdings.push(holding)
+fn add_holding(edit sets: Map<Text, Namesakes>, name: Str, take holding: Holding) {
+  if edit sets.get(name) is some(namesakes) {
+    namesakes.later.push(holding)
   } else {
-    sets[name] = [holding]
+    sets[name] = Namesakes { first: holding }
   }
 }
 

@@ -33,8 +33,12 @@ fn Registry.look_up(self, written: Str) -> Lookup {
   claim if result is :found { @has_set(plain_name(written)) }
 
   if cut_source(written) is some((source, name)) { return @look_up_in(source, name) }
-  first = @holdings(written).first() else return :unknown
-  if first.contents is :damaged(place) { :damaged(place) } else { :found }
+  namesakes = @sets.get(written) else return :unknown
+  namesakes.look_up_first()
+}
+
+fn Namesakes.look_up_first(self) -> Lookup {
+  if @first.contents is :damaged(place) { :damaged(place) } else { :found }
 }
 
 spec fn Registry.stands_for(self, written: Str, set: Str) -> Bool {
@@ -44,16 +48,16 @@ spec fn Registry.stands_for(self, written: Str, set: Str) -> Bool {
 // Naming a source doesn't get around the order of trust. If it did, anyone who can edit a set
 // could bring in a namesake of a more trusted source's set.
 fn Registry.look_up_in(self, source: Str, name: Str) -> Lookup {
-  holdings = @holdings(name)
-  own = holdings.find_where(it => @sources[it.rank] == source)
-    else return unavailable(source, name, if @sources.has(source) { :absent } else { :not_loaded })
-
-  if holdings[own].contents is :damaged(place) { return :damaged(place) }
-  if own > 0 {
-    return unavailable(source, name, :outranked(@sources[holdings[0].rank]))
+  if @sets.get(name) is some(namesakes) {
+    first_source = @sources[namesakes.first.rank]
+    if first_source == source { return namesakes.look_up_first() }
+    if namesakes.later.first_where(it => @sources[it.rank] == source) is some(own) {
+      if own.contents is :damaged(place) { return :damaged(place) }
+      return unavailable(source, name, :outranked(first_source))
+    }
   }
 
-  :found
+  unavailable(source, name, if @sources.has(source) { :absent } else { :not_loaded })
 }
 
 fn unavailable(source: Str, name: Str, reason: Unavailability) -> Lookup {

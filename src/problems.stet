@@ -140,7 +140,7 @@ spec fn Registry.reports_members(self, sets: [Text], policy: Policy, problems: [
 }
 
 spec fn Registry.lacks(self, member: Member) -> Bool {
-  member is :set(name) and not has_source(name) and @holdings(name).is_empty()
+  member is :set(name) and not has_source(name) and not @sets.has(name)
     or member is :origin(number) and not @origins.has(number)
     or member is :routes(_) and every route: Route { not @names(member, route) }
 }

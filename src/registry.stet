@@ -16,8 +16,7 @@ import ./source { Place, Route, Source, holds_its_dumps, no_set_is_overlooked }
 pub type Registry {
   // The sources' names, in upper case, with the most trusted first.
   sources: List<Text>,
-  // For each name, what every source that knows it has, with the most trusted first.
-  sets: Map<Text, List<Holding>>,
+  sets: Map<Text, Namesakes>,
   // The routes are kept twice, for speed: by origin for AS numbers, and by prefix for ranges.
   origins: Map<u32, List<Prefix>>,
   routes: RouteIndex,
@@ -25,21 +24,18 @@ pub type Registry {
   pub readonly skipped: List<Place>,
 }
 
+// What the sources have under one name, with the most trusted first. Only `first` is ever expanded.
+// It's kept out of the list for speed, since most names have no other.
+type Namesakes { first: Holding, later: List<Holding> = [] }
+
 // What one source has under a set's name. `rank` is that source's position in `sources`.
 type Holding { rank: Size, contents: Contents }
 
 // A set is damaged if its source has it only in skipped objects, and the place is the first one's.
 type Contents = members(List<Member>) | damaged(Place)
 
-fn Registry.holdings(self, name: Str) -> [Holding] {
-  from self
-
-  if @sets.get(name) is some(holdings) { holdings } else { [] }
-}
-
-// Only a name's first holding is ever expanded, and only if it isn't damaged.
 spec fn Registry.has_set(self, name: Str) -> Bool {
-  @holdings(name).first() is some(first) and first.contents is :members(_)
+  @sets.get(name) is some(namesakes) and namesakes.first.contents is :members(_)
 }
 
 // A set that's unknown or damaged has no members.
@@ -49,11 +45,11 @@ fn Registry.members(self, set: Str) -> [Member] {
   // The claims about expansion see a set through this function, so it has to hide nothing.
   claim every member: Member {
     result.has(member)
-      == (@has_set(set) and @sets[set][0].contents is :members(members) and members.has(member))
+      == (@sets.has(set) and @sets[set].first.contents is :members(members) and members.has(member))
   }
 
-  first = @holdings(set).first() else return []
-  if first.contents is :members(members) { members } else { [] }
+  namesakes = @sets.get(set) else return []
+  if namesakes.first.contents is :members(members) { members } else { [] }
 }
 
 // Whether this member itself, and not by way of another set, names the route object.
