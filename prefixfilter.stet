@@ -2,7 +2,7 @@
 
 pub module
 
-part src/mirror, src/output
+part src/load_error, src/loading, src/loading_spec, src/mirror, src/output
 
 import grants
 import io
