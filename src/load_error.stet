@@ -25,3 +25,11 @@ pub LoadError is Shown {
     })
   }
 }
+
+fn unreadable(path: Str, reason: FsError) -> LoadError { :unreadable(io.Error { path, reason }) }
+
+// The failure for a call that the mirror gave no proper answer to. Each of the port's operations
+// has its own type of answer, so this can't take the answer itself.
+fn unanswered(path: Str, is_late: Bool, is_canceled: Bool) -> LoadError {
+  unreadable(path, if is_late { :busy } else if is_canceled { :canceled } else { :other })
+}

@@ -11,11 +11,8 @@ pub fn load(sources: [Str]) -> Registry fails LoadError uses Mirror {
     every Mirror.list(_) returned answer { answer is :ok(_) }
   }
 
-  claim if succeeds {
-    every Mirror.read(_, _) returned answer { answer is :ok(_) }
-  }
-
-  // Zeros stand where text was lost, and can join parts of two objects into one that looks whole.
+  // Every read succeeded, and gave no zeros. Those stand where text was lost, and can join parts of
+  // two objects into one that looks whole.
   claim if succeeds {
     every Mirror.read(_, _) returned answer { answer is :ok(dump) and not dump.has(0) }
   }
@@ -79,21 +76,27 @@ fn load_source(name: Str) -> Source fails LoadError {
     invariant is_mirror_sound()
     invariant every route: Route { loaded.routes.has(route) == was_registered(route) }
 
-    dump = read_file(name, file)
-    if dump.is_empty() { fail :empty("{name}/{file}") }
-    has_data = {
-      loaded.add_dump(file, dump)
-      rpsl.has_registry_data(dump)
-    } catch e {
+    add_checked_dump(edit loaded, file, read_file(name, file)) catch rpsl.NotRpsl(e) {
       fail :not_rpsl(Place { source: name, file, line_number: e.line_number })
     }
-
-    // Half of a line can name someone else, as AS645 does when it's all that's left of AS64500.
-    if not dump.ends_with("\n") and not dump.ends_with("\nEOF") { fail :cut_short("{name}/{file}") }
-    if not has_data { fail :empty("{name}/{file}") }
   }
 
   loaded
+}
+
+// A dump can have several faults, so they're checked in the order that tells the operator most. An
+// empty one has no line to be cut in. A compressed one has no last line break either, but wasn't
+// cut. One that was cut may have lost its signs of registry data that way.
+fn add_checked_dump(edit loaded: Source, file: Str, dump: [u8]) fails LoadError | rpsl.NotRpsl {
+  proved require source.holds_its_dumps(loaded)
+
+  path = "{loaded.name}/{file}"
+  if dump.is_empty() { fail LoadError.empty(path) }
+  loaded.add_dump(file, dump)
+
+  // Half of a line can name someone else, as AS645 does when it's all that's left of AS64500.
+  if not dump.ends_with("\n") and not dump.ends_with("\nEOF") { fail LoadError.cut_short(path) }
+  if not rpsl.has_registry_data(dump) { fail LoadError.empty(path) }
 }
 
 // Hidden files are transfers in progress, and registries publish a serial number beside their
@@ -105,25 +108,18 @@ fn is_dump(file: Text) -> Bool {
 }
 
 fn list_files(name: Str) -> List<Text> fails LoadError {
-  reason: FsError = match take Mirror.list(name) {
-    :ok(files) => return files
-    :failed(cause) => cause
-    :timed_out => :busy
-    :canceled => :canceled
-    :malformed => :other
+  match take Mirror.list(name) {
+    :ok(files) => files
+    :failed(reason) => fail unreadable(name, reason)
+    other => fail unanswered(name, is_late: other is :timed_out, is_canceled: other is :canceled)
   }
-
-  fail :unreadable(io.Error { path: name, reason })
 }
 
 fn read_file(name: Str, file: Str) -> List<u8> fails LoadError {
-  reason: FsError = match take Mirror.read(name, file) {
-    :ok(dump) => return dump
-    :failed(cause) => cause
-    :timed_out => :busy
-    :canceled => :canceled
-    :malformed => :other
+  path = "{name}/{file}"
+  match take Mirror.read(name, file) {
+    :ok(dump) => dump
+    :failed(reason) => fail unreadable(path, reason)
+    other => fail unanswered(path, is_late: other is :timed_out, is_canceled: other is :canceled)
   }
-
-  fail :unreadable(io.Error { path: "{name}/{file}", reason })
 }

@@ -54,14 +54,26 @@ test "the first source that has a fault gives the failure" {
 
 test "a source that can't be listed fails the load" {
   Mirror.add_set("RIPE", "AS-A", [])
-  Mirror.list.answer_next(each(:failed(:denied), :timed_out, :canceled, :malformed))
-  expect load(["RIPE"]) fails :unreadable(io.Error { path: "RIPE", .. })
+  (answer, reason): (Mirror.list, FsError) = each(
+    (:failed(:denied), :denied),
+    (:timed_out, :busy),
+    (:canceled, :canceled),
+    (:malformed, :other),
+  )
+  Mirror.list.answer_next(answer)
+  expect load(["RIPE"]) fails :unreadable(io.Error { path: "RIPE", reason, .. })
 }
 
 test "a file that can't be read fails the load" {
   Mirror.add_set("RIPE", "AS-A", [])
-  Mirror.read.answer_next(each(:failed(:denied), :timed_out, :canceled, :malformed))
-  expect load(["RIPE"]) fails :unreadable(io.Error { path: "RIPE/objects.db", .. })
+  (answer, reason): (Mirror.read, FsError) = each(
+    (:failed(:denied), :denied),
+    (:timed_out, :busy),
+    (:canceled, :canceled),
+    (:malformed, :other),
+  )
+  Mirror.read.answer_next(answer)
+  expect load(["RIPE"]) fails :unreadable(io.Error { path: "RIPE/objects.db", reason, .. })
 }
 
 test "malformed objects are listed, and the rest are loaded" {
