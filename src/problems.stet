@@ -43,36 +43,12 @@ fn cycles_among(sets: [Text], links: Graph) -> List<Problem> {
   groups.values().map(cycle => Problem.cycle(cycle))
 }
 
-fn Registry.is_missing(self, member: Member) -> Bool {
-  claim result == @lacks(member)
-
-  // What's reported as missing never lets a route in.
-  claim if result {
-    every route: Route { not @names(member, route) }
-  }
-
-  match member {
-    :set(written) => @look_up(written) is :unknown
-    :origin(number) => not @origins.has(number)
-    :routes(entry) => not @routes.has_match(entry)
-    :unsupported(_) => false
-  }
-}
-
 fn Registry.member_problems(self, sets: [Text], policy: Policy) -> List<Problem> {
   claim @reports_members(sets, policy, result)
 
-  problems = sets.flat_map(set => {
+  sets.flat_map(set => {
     @members(set).filter_map(member => @problem_with(Listing { set, member }, policy))
   })
-
-  prove every problem: Problem {
-    problems.has(problem) == any set in sets {
-      any member in @members(set) { @is_reported_as(Listing { set, member }, policy, problem) }
-    }
-  }
-
-  problems
 }
 
 fn Registry.problem_with(self, listing: Listing, policy: Policy) -> Problem? {
@@ -80,20 +56,26 @@ fn Registry.problem_with(self, listing: Listing, policy: Policy) -> Problem? {
     (result == problem) == @is_reported_as(listing, policy, problem)
   }
 
-  if listing.member is :unsupported(_) { return :unsupported(listing) }
-  if listing.member is :set(written) {
-    if policy.excludes(plain_name(written)) { return :excluded(listing) }
-    return match @look_up(written) {
+  // What's reported as missing never lets a route in.
+  claim if result is some(:missing(_)) {
+    every route: Route { not @names(listing.member, route) }
+  }
+
+  match listing.member {
+    :set(written) if policy.excludes(plain_name(written)) => :excluded(listing)
+    :set(written) => match @look_up(written) {
       :damaged(place) => :damaged(listing, place)
       :unavailable(set) => :unavailable(listing, set)
       :unknown => :missing(listing)
       :found => none
     }
+    :origin(number) => if @origins.has(number) { none } else { :missing(listing) }
+    :routes(entry) => if @routes.has_match(entry) { none } else { :missing(listing) }
+    :unsupported(_) => :unsupported(listing)
   }
-
-  if @is_missing(listing.member) { :missing(listing) } else { none }
 }
 
+// Whether this is the problem that the listing has. An excluded member has no other.
 spec fn Registry.is_reported_as(self, listing: Listing, policy: Policy, problem: Problem) -> Bool {
   is_excluded = listing.member is :set(name) and policy.excludes(plain_name(name))
   match problem {
@@ -112,30 +94,12 @@ spec fn Registry.is_reported_as(self, listing: Listing, policy: Policy, problem:
   }
 }
 
-// Whether `problems` has each member of `sets` that's missing, unsupported, damaged,
-// unavailable or excluded, and no others. An excluded one isn't reported as anything else.
+// Whether `problems`, apart from any cycles, is exactly those of the members that `sets` list.
 spec fn Registry.reports_members(self, sets: [Text], policy: Policy, problems: [Problem]) -> Bool {
-  every listing: Listing {
-    is_listed = sets.has(listing.set) and @members(listing.set).has(listing.member)
-    is_excluded = listing.member is :set(name) and policy.excludes(plain_name(name))
-    problems.has(:excluded(listing)) == (is_listed and is_excluded)
-      and problems.has(:missing(listing))
-        == (is_listed and not is_excluded and @lacks(listing.member))
-      and problems.has(:unsupported(listing)) == (is_listed and listing.member is :unsupported(_))
-      and (every place: Place {
-        problems.has(:damaged(listing, place))
-          == (is_listed
-            and not is_excluded
-            and listing.member is :set(name)
-            and @look_up(name) == :damaged(place))
-      })
-      and every set: UnavailableSet {
-        problems.has(:unavailable(listing, set))
-          == (is_listed
-            and not is_excluded
-            and listing.member is :set(name)
-            and @look_up(name) == :unavailable(set))
-      }
+  every problem: Problem {
+    (problems.has(problem) and problem is not :cycle(_)) == any set in sets {
+      any member in @members(set) { @is_reported_as(Listing { set, member }, policy, problem) }
+    }
   }
 }
 
