@@ -76,16 +76,13 @@ fn aggregate(prefixes: [Prefix]) -> List<Entry> {
 
   // First, neighbors of one length become the largest blocks that they fill.
   var singles = prefixes.map(Entry.exactly)
-  singles.sort_by(entry => (Int(entry.prefix.family), entry.min_length, entry.prefix.address))
+  singles.sort_by(entry => entry.prefix.by_length())
   prove every route: Prefix { covers(singles, route) == prefixes.has(route) }
   singles.dedup()
   var blocks = merge_runs(singles)
 
   // Then a block that's filled at several consecutive lengths becomes one entry.
-  blocks.sort_by(entry => {
-    (Int(entry.prefix.family), entry.prefix.address, entry.prefix.length, entry.min_length)
-  })
-
+  blocks.sort_by(entry => (entry.prefix.by_address(), entry.min_length))
   merge_runs(blocks)
 }
 

@@ -38,6 +38,21 @@ pub Prefix is Shown {
   }
 }
 
+// The two orders of prefixes, as keys to sort by. Both put IPv4 first.
+internal type LengthOrder = (Int, Int, U128)
+internal type AddressOrder = (Int, U128, Int)
+
+// By length and then address, so that the prefixes of one length in a block are next to each other.
+internal fn Prefix.by_length(self) -> LengthOrder { length_order(@family, @length, @address) }
+
+// Where an address falls in that order, among the prefixes of this length.
+internal fn length_order(family: Family, length: Length, address: U128) -> LengthOrder {
+  (Int(family), length, address)
+}
+
+// By address and then length, so that a block comes just before what's inside it.
+internal fn Prefix.by_address(self) -> AddressOrder { (Int(@family), @address, @length) }
+
 // The mask that keeps the first `length` bits of an address.
 fn mask(length: Length) -> U128 { u128.max_value.shl(128 - length) }
 

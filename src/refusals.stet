@@ -106,12 +106,12 @@ internal fn Policy.judge(self, routes: [Route]) -> (List<Prefix>, List<Refusal>)
   (without_repeats(admitted), in_order(reasons))
 }
 
-// This is faster than a Set, since `Filter.of` needs the same order and then finds its sort done.
+// This is faster than a Set, since `Filter.of` also sorts `by_length`, and then finds that done.
 fn without_repeats(take prefixes: List<Prefix>) -> List<Prefix> {
   claim every prefix: Prefix { result.has(prefix) == (old prefixes).has(prefix) }
   claim result.all_distinct(prefix => prefix)
 
-  prefixes.sort_by(prefix => (Int(prefix.family), prefix.length, prefix.address))
+  prefixes.sort_by(prefix => prefix.by_length())
   prefixes.dedup()
   prefixes
 }
@@ -124,6 +124,6 @@ fn in_order(reasons: Map<Prefix, Reason>) -> List<Refusal> {
   claim are_in_order(result)
 
   var refused = reasons.map((prefix, reason) => Refusal { prefix, reason })
-  refused.sort_by(it => (Int(it.prefix.family), it.prefix.address, it.prefix.length))
+  refused.sort_by(refusal => refusal.prefix.by_address())
   refused
 }

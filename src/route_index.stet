@@ -1,24 +1,20 @@
 // Finds the route objects in a range, without looking at the millions outside it.
 
-import u128 { U128 }
 import ./entry { Entry }
-import ./prefix { Length, Prefix }
+import ./prefix { Length, Prefix, length_order }
 import ./source { Route }
 
 pub type RouteIndex { routes: List<Route> }
   claim every i in 0..@routes.size {
-    every j in 0..i { sort_key(@routes[j]) <= sort_key(@routes[i]) }
+    every j in 0..i {
+      @routes[j].prefix.by_length() <= @routes[i].prefix.by_length()
+    }
   }
-
-// In this order, the prefixes of one length inside any block are next to each other.
-fn sort_key(route: Route) -> (Int, Int, U128) {
-  (Int(route.prefix.family), route.prefix.length, route.prefix.address)
-}
 
 pub fn RouteIndex.of(routes: [Route]) -> RouteIndex {
   claim every route: Route { result.has(route) == routes.has(route) }
 
-  RouteIndex { routes: routes.sorted_by(sort_key) }
+  RouteIndex { routes: routes.sorted_by(route => route.prefix.by_length()) }
 }
 
 pub spec fn RouteIndex.has(self, route: Route) -> Bool { @routes.has(route) }
@@ -113,10 +109,10 @@ fn RouteIndex.inside(self, block: Prefix, length: Length) -> Span {
       == (block.contains(route.prefix) and route.prefix.length == length)
   }
 
-  first = (Int(block.family), Int(length), block.address)
-  last = (Int(block.family), Int(length), block.last_address())
+  first = length_order(block.family, length, block.address)
+  last = length_order(block.family, length, block.last_address())
   Span {
-    start: @routes.partition_point(route => sort_key(route) < first),
-    end: @routes.partition_point(route => sort_key(route) <= last),
+    start: @routes.partition_point(route => route.prefix.by_length() < first),
+    end: @routes.partition_point(route => route.prefix.by_length() <= last),
   }
 }
