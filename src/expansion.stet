@@ -132,7 +132,7 @@ pub fn Registry.expand(self, top_set: Str, policy: Policy = Policy.empty()) -> E
   }
 
   (sets, links) = @sets_under(top, policy)
-  (admitted, refused) = policy.judge(@routes_in(sets))
+  (admitted, refused) = policy.judge(@routes_of_sets(sets))
   policy.check_caps(admitted)
   prove every family: Family, taken: List<Prefix> {
     if taken.all_distinct(prefix => prefix)
@@ -168,7 +168,7 @@ spec fn Registry.registers(self, sets: [Text], route: Route) -> Bool {
 
 // Large sets list the same AS or range many times over, so each is looked up only once. A member
 // that's a set names no route itself.
-fn Registry.routes_in(self, sets: [Text]) -> List<Route> {
+fn Registry.routes_of_sets(self, sets: [Text]) -> List<Route> {
   claim every route: Route { result.has(route) == @registers(sets, route) }
 
   var listed = Set<Member>()
@@ -183,5 +183,5 @@ fn Registry.routes_in(self, sets: [Text]) -> List<Route> {
     }
   }
 
-  @routes_of(listed.keys())
+  @routes_of_members(listed.keys())
 }

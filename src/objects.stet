@@ -139,30 +139,32 @@ spec fn Source.holds_applicants(self, objects: [Filed]) -> Bool {
 spec fn Source.holds_skipped(self, objects: [Filed]) -> Bool {
   every place: Place {
     @skipped.has(place) == any at, filed in objects {
-      filed.is_at(place, @name) and is_left_out(filed.object, objects[..at])
+      filed.is_at(place, @name) and is_skipped_after(filed.object, objects[..at])
     }
   }
 }
 
 spec fn Source.holds_skipped_sets(self, objects: [Filed]) -> Bool {
-  (every name: Text { @skipped_sets.has(name) == is_skipped(objects, name) }) and every name: Text {
-    every at, filed in objects {
-      if skips_set(filed.object, objects[..at], name) and not is_skipped(objects[..at], name) {
-        @skipped_sets.get(name) is some(place) and filed.is_at(place, @name)
+  (every name: Text { @skipped_sets.has(name) == has_skipped_set(objects, name) })
+    and every name: Text {
+      every at, filed in objects {
+        if skips_set(filed.object, objects[..at], name)
+            and not has_skipped_set(objects[..at], name) {
+          @skipped_sets.get(name) is some(place) and filed.is_at(place, @name)
+        }
       }
     }
-  }
 }
 
-spec fn is_skipped(objects: [Filed], name: Text) -> Bool {
+spec fn has_skipped_set(objects: [Filed], name: Text) -> Bool {
   any at, filed in objects { skips_set(filed.object, objects[..at], name) }
 }
 
 spec fn skips_set(object: Paragraph, earlier: [Filed], name: Text) -> Bool {
-  is_left_out(object, earlier) and mentions(object, name)
+  is_skipped_after(object, earlier) and mentions(object, name)
 }
 
-spec fn is_left_out(object: Paragraph, earlier: [Filed]) -> Bool {
+spec fn is_skipped_after(object: Paragraph, earlier: [Filed]) -> Bool {
   is_malformed(object) or any name: Text { defines(object, name) and is_defined(earlier, name) }
 }
 

@@ -63,7 +63,7 @@ spec fn Registry.names(self, member: Member, route: Route) -> Bool {
 
 // Ranges are looked up together, since thousands of them can name the same routes. A route that's
 // named by both its origin and a range is returned twice.
-fn Registry.routes_of(self, members: [Member]) -> List<Route> {
+fn Registry.routes_of_members(self, members: [Member]) -> List<Route> {
   claim every route: Route {
     result.has(route) == any member in members { @names(member, route) }
   }

@@ -12,15 +12,16 @@ test "a set comes from the first source that has it, and routes from all of them
 
   both = ["10.0.0.0/24", "10.0.1.0/24"].map(text => Route { prefix: cidr(text), origin: 1 })
   expect registry.members("AS-A") == [:origin(1)] and registry.look_up("AS-B") == :found
-  expect registry.routes_of([:origin(1)]) == both
-  expect registry.routes_of([:routes(range("10.0.0.0/8^+"))]) == both
+  expect registry.routes_of_members([:origin(1)]) == both
+  expect registry.routes_of_members([:routes(range("10.0.0.0/8^+"))]) == both
 }
 
 test "an aut-num keeps its AS's routes, whichever source comes first" {
   routed = source_of(["route: 10.0.0.0/24; origin: AS1"])
   numbered = source_of(["aut-num: AS1"])
   registry = combine(each([routed, numbered], [numbered, routed]))
-  expect registry.routes_of([:origin(1)]) == [Route { prefix: cidr("10.0.0.0/24"), origin: 1 }]
+  expect registry.routes_of_members([:origin(1)])
+    == [Route { prefix: cidr("10.0.0.0/24"), origin: 1 }]
 }
 
 test "what each source skipped is listed" {

@@ -22,8 +22,8 @@ type Attribute { name: [u8], value: [u8] }
 // The first attribute's name is the object's class, and its value is the object's key.
 pub type Object { pub readonly line_number: Int, attributes: List<Attribute> }
 
-// A line that has a zero byte, or is neither an attribute, a continuation of one, a comment nor
-// blank.
+// A line that has a zero byte, a first line with a CR in the middle, or a line that's neither an
+// attribute, a continuation of one, a comment, `EOF` nor blank.
 pub data NotRpsl { line_number: Int }
 
 // Reads a dump's objects in turn. `object` is the latest, and `count` is how many there have been.

@@ -23,7 +23,7 @@ pub Place is Shown {
   }
 }
 
-// A set as it's written. It admits the applicants that one of `trusted_maintainers` maintains.
+// A set as it's written. It accepts the applicants that one of `trusted_maintainers` maintains.
 type SetObject { members: List<Member>, trusted_maintainers: Set<Text> }
 
 // A route object or an aut-num that asks to be in a set, with `member-of`. It may ask to be in
@@ -108,7 +108,7 @@ fn Source.add_object(edit self, object: Object) -> Bool {
   claim @name == old @name and identical(@dumps, old @dumps) and @skipped == old @skipped
   claim identical(@skipped_sets, old @skipped_sets)
   claim adds(old self, self, object.written())
-  claim result == not (old self).refuses(object.written())
+  claim result == not (old self).would_skip(object.written())
 
   if not object.has_one_class() { return false }
   if object.has_class("route") or object.has_class("route6") {
@@ -196,10 +196,10 @@ pub spec fn Source.knows_set(self, name: Str) -> Bool { @has_set(name) or @skipp
 pub spec fn Source.has_member(self, name: Str, member: Member) -> Bool {
   @set_objects.get(name) is some(set)
     and (set.members.has(member)
-      or @applicants.get(name) is some(applicants) and set.lets_in(member, applicants))
+      or @applicants.get(name) is some(applicants) and set.accepts_member(member, applicants))
 }
 
-spec fn SetObject.lets_in(self, member: Member, applicants: [Applicant]) -> Bool {
+spec fn SetObject.accepts_member(self, member: Member, applicants: [Applicant]) -> Bool {
   any applicant in applicants { applicant.member == member and @trusts(applicant) }
 }
 
@@ -207,7 +207,7 @@ spec fn SetObject.trusts(self, applicant: Applicant) -> Bool {
   any name in @trusted_maintainers { name == "ANY" or applicant.maintainers.has(name) }
 }
 
-// Returns each set's members, once each: those that it lists, and the applicants that it admits.
+// Returns each set's members, once each: those that it lists, and the applicants that it accepts.
 // Applicants never cross sources, since a maintainer's name in another may belong to someone else.
 pub fn Source.sets(self) -> Map<Text, List<Member>> {
   claim every name: Text { result.has(name) == @has_set(name) }
@@ -225,22 +225,22 @@ pub fn Source.sets(self) -> Map<Text, List<Member>> {
 
 fn SetObject.members_with(self, applicants: [Applicant]) -> List<Member> {
   claim every member: Member {
-    result.has(member) == (@members.has(member) or @lets_in(member, applicants))
+    result.has(member) == (@members.has(member) or @accepts_member(member, applicants))
   }
 
   var members = Set.of(@members)
   for at, applicant in applicants {
     invariant every member: Member {
-      members.has(member) == (@members.has(member) or @lets_in(member, applicants[..at]))
+      members.has(member) == (@members.has(member) or @accepts_member(member, applicants[..at]))
     }
 
-    if @admits(applicant) { members.add(applicant.member) }
+    if @accepts(applicant) { members.add(applicant.member) }
   }
 
   members.keys()
 }
 
-fn SetObject.admits(self, applicant: Applicant) -> Bool {
+fn SetObject.accepts(self, applicant: Applicant) -> Bool {
   claim result == @trusts(applicant)
 
   @trusted_maintainers.has("ANY") or @trusted_maintainers.has_any(applicant.maintainers)

@@ -65,7 +65,7 @@ test "a second set of one name is skipped" {
 }
 
 // Returns the members that a set ends up with, when these objects ask to be in it.
-fn admitted(set: Str) -> List<Text> {
+fn members_once_joined(set: Str) -> List<Text> {
   source = source_of([
     "route: 10.0.0.0/24; origin: AS1; member-of: RS-A, AS-A; mnt-by: MNT-X, mnt-friend",
     set,
@@ -76,14 +76,15 @@ fn admitted(set: Str) -> List<Text> {
   source.sets().values()[0].map(member => "{member}")
 }
 
-test "a set admits objects only from the maintainers that it names" {
-  expect admitted("route-set: RS-A; members: AS9") == ["AS9"]
-  expect admitted("route-set: RS-A; members: AS9; mbrs-by-ref: MNT-FRIEND")
+test "a set accepts objects only from the maintainers that it names" {
+  expect members_once_joined("route-set: RS-A; members: AS9") == ["AS9"]
+  expect members_once_joined("route-set: RS-A; members: AS9; mbrs-by-ref: MNT-FRIEND")
     == ["AS9", "10.0.0.0/24"]
-  expect admitted("route-set: RS-A; mbrs-by-ref: any") == ["10.0.0.0/24", "2001:db8::/32"]
+  expect members_once_joined("route-set: RS-A; mbrs-by-ref: any")
+    == ["10.0.0.0/24", "2001:db8::/32"]
 }
 
-expect admitted("as-set: AS-A; mbrs-by-ref: MNT-FRIEND") == ["AS3"]
+expect members_once_joined("as-set: AS-A; mbrs-by-ref: MNT-FRIEND") == ["AS3"]
 
 test "two objects with no blank line between them aren't taken for one" {
   source = source_of([

@@ -50,7 +50,7 @@ spec fn adds(before: Source, after: Source, object: Paragraph) -> Bool {
     }
 }
 
-spec fn Source.refuses(self, object: Paragraph) -> Bool {
+spec fn Source.would_skip(self, object: Paragraph) -> Bool {
   is_malformed(object) or any name: Text { defines(object, name) and @has_set(name) }
 }
 
@@ -58,13 +58,13 @@ spec fn adds_skipped(before: Source, after: Source, filed: Filed) -> Bool {
   every place: Place {
     after.skipped.has(place)
       == (before.skipped.has(place)
-        or before.refuses(filed.object) and filed.is_at(place, before.name))
+        or before.would_skip(filed.object) and filed.is_at(place, before.name))
   }
 }
 
 spec fn adds_skipped_sets(before: Source, after: Source, filed: Filed) -> Bool {
   every name: Text {
-    if before.refuses(filed.object)
+    if before.would_skip(filed.object)
         and mentions(filed.object, name)
         and not before.skipped_sets.has(name) {
       after.skipped_sets.get(name) is some(place) and filed.is_at(place, before.name)

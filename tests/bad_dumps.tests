@@ -58,7 +58,7 @@ const whole = """
 const own_prefixes = "10.0.0.0/24 10.0.2.0/24 2001:db8::/32"
 
 // `with_skipped` and `silently_shorter` both lack some of the customer's routes, or their set.
-type Outcome = refused | exact | with_skipped | silently_shorter | wider
+type Outcome = load_fails | exact | with_skipped | silently_shorter | wider
 
 // In RADB, a stranger has registered the names of the customer's sets.
 fn outcome_of(dump: [u8], sources: [Str] = ["RIPE"]) -> Outcome {
@@ -69,7 +69,7 @@ fn outcome_of(dump: [u8], sources: [Str] = ["RIPE"]) -> Outcome {
     "route-set: RS-TOP\nmembers: AS645\n\nas-set: AS-SUBNET\nmembers: AS645",
   )
   Mirror.read.answer_next(:ok(copy dump))
-  registry = prefixfilter.load(sources) catch _ { return :refused }
+  registry = prefixfilter.load(sources) catch _ { return :load_fails }
   filter = registry.expand("RS-TOP").filter catch _ { Filter.of([]) }
   entries = listed(filter)
   if entries == own_prefixes { return :exact }
@@ -100,11 +100,11 @@ test "wherever a dump is cut, no stranger gets in, and only a cut between lines 
   kept = whole[..each(1..whole.size)]
   outcome = outcome_of(kept)
   expect outcome != :wider
-  expect kept.ends_with("\n") or outcome is :refused | :exact
+  expect kept.ends_with("\n") or outcome is :load_fails | :exact
 }
 
 fn is_harmless_or_seen(lines: [Str]) -> Bool {
-  outcome_of(lines.join("\n"), ["RIPE", "RADB"]) is :exact | :refused | :with_skipped
+  outcome_of(lines.join("\n"), ["RIPE", "RADB"]) is :exact | :load_fails | :with_skipped
 }
 
 test "a lost blank line lets no stranger in, and drops no route in silence" {
@@ -121,12 +121,12 @@ test "an added blank line lets no stranger in, and drops no route in silence" {
 
 // Line ends.
 
-test "however a dump's lines end, it's read in full or refused" {
+test "however a dump's lines end, it's read in full or fails the load" {
   line_end = each("\n", "\r\n", "\r\r\n", " \r\n", "\r", "\r\r")
   start = each("", "\u{feff}", "# Another header{line_end}", line_end)
   added = each("", "\n", "\r\n", "\nEOF", "\n\nmntner: MNT-B\n")
   outcome = outcome_of(start + whole.replace("\n", line_end) + added)
-  expect outcome == if line_end.has('\n') { :exact } else { :refused }
+  expect outcome == if line_end.has('\n') { :exact } else { :load_fails }
 }
 
 test "a dump whose lines end in CR alone isn't taken for one long comment" {
@@ -283,5 +283,5 @@ test "any three lines load exactly if they're RPSL with a sign of registry data"
   (start, line_end) = each(("", "\n"), ("\u{feff}", "\r\n"))
   lines = [each(Line.all), each(Line.all), each(Line.all)]
   dump = start + lines.map(line => line.written + line_end).join("")
-  expect (outcome_of(dump) != :refused) == should_load(lines)
+  expect (outcome_of(dump) != :load_fails) == should_load(lines)
 }
