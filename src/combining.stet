@@ -27,7 +27,14 @@ pub fn combine(take sources: List<Source>) -> Registry {
 
     invariant skipped == (old sources)[..at].flat_map(earlier => earlier.skipped)
 
+    spec before = sets
     add_sets(edit sets, source, rank: at)
+    prove every name: Text {
+      are_holdings_of(holdings_in(sets, name), name, (old sources)[..at + 1])
+    } by {
+      one_more_source(holdings_in(before, name), holdings_in(sets, name), name, old sources, at)
+    }
+
     add_origins(edit origins, source)
     routes.extend(source.routes)
     skipped.extend(source.skipped)
@@ -80,27 +87,60 @@ spec fn is_as_in(source: Source, name: Text, contents: Contents) -> Bool {
 // Whether each name, with a source or without, gets the answer that these sources call for, and
 // each set has the members that it has in the first of them that knows its name.
 pub spec fn answers_as(registry: Registry, sources: [Source]) -> Bool {
-  (every written: Text {
-    if cut_source(written) is some((named, name)) {
-      is_answer(sources, named, name, registry.look_up(written))
-    } else {
-      is_plain_answer(sources, written, registry.look_up(written))
-    }
-  })
-    and every name: Text {
-      every i, first in sources {
-        if is_first_with(sources, i, name) {
-          registry.has_set(name) == first.has_set(name) and every member: Member {
-            registry.members(name).has(member) == first.has_member(name, member)
-          }
-        }
+  (every written: Text { is_answer(sources, written, registry.look_up(written)) })
+    and every name: Text { is_from_first(registry, sources, name) }
+}
+
+spec fn is_from_first(registry: Registry, sources: [Source], name: Text) -> Bool {
+  every i, first in sources {
+    if is_first_with(sources, i, name) {
+      registry.has_set(name) == first.has_set(name) and every member: Member {
+        registry.members(name).has(member) == first.has_member(name, member)
       }
     }
+  }
 }
 
 proof fn names_are_answered(registry: Registry, sources: [Source]) {
   require is_made_of(registry, sources)
   claim answers_as(registry, sources)
+
+  prove every written: Text { is_answer(sources, written, registry.look_up(written)) } by {
+    if cut_source(written) is some((named, name)) {
+      a_source_is_answered(registry, sources, named, name)
+    } else {
+      the_first_decides(registry, sources, written)
+    }
+  }
+
+  prove every name: Text { is_from_first(registry, sources, name) } by {
+    the_first_decides(registry, sources, name)
+  }
+}
+
+proof fn the_first_decides(registry: Registry, sources: [Source], name: Text) {
+  require are_holdings_of(holdings_in(registry.sets, name), name, sources)
+  claim is_from_first(registry, sources, name)
+  claim if cut_source(name) is none { is_plain_answer(sources, name, registry.look_up(name)) }
+
+  if registry.sets.get(name) is some(namesakes) {
+    prove holdings_in(registry.sets, name)[0] == namesakes.first
+    prove is_first_with(sources, namesakes.first.rank, name)
+  }
+}
+
+proof fn a_source_is_answered(registry: Registry, sources: [Source], named: Text, name: Text) {
+  require registry.sources.size == sources.size
+  require every rank, source in sources { is_named(source, registry.sources[rank]) }
+  require are_holdings_of(holdings_in(registry.sets, name), name, sources)
+  claim is_sourced_answer(sources, named, name, registry.look_up_in(named, name))
+
+  if registry.sets.get(name) is some(namesakes) {
+    holdings = holdings_in(registry.sets, name)
+    prove holdings[0] == namesakes.first
+    prove every i, it in namesakes.later { holdings[i + 1] == it }
+    prove is_first_with(sources, namesakes.first.rank, name)
+  }
 }
 
 // Whether each of the registry's sets is from the first source whose dumps give a set that name.
@@ -175,13 +215,38 @@ spec fn is_registered(sources: [Source], route: Route) -> Bool {
 
 // This is where the order of trust is kept: a source's holdings go after those of earlier sources.
 fn add_sets(edit sets: Map<Text, Namesakes>, source: Source, rank: Size) {
+  claim every name: Text {
+    adds_source(holdings_in(old sets, name), holdings_in(sets, name), name, source, rank)
+  }
+
   // Each list of members is moved out, since copying them all would slow the load.
   var own = source.sets()
+  spec unmoved = own
   for name, edit members in own {
+    invariant every other: Text {
+      holdings_in(sets, other)
+        == if not _rest.has(other) and unmoved.get(other) is some(listed) {
+          holdings_in(old sets, other) + [Holding { rank, contents: :members(listed) }]
+        } else {
+          holdings_in(old sets, other)
+        }
+    }
+
     add_holding(edit sets, name, Holding { rank, contents: :members(replace(edit members, [])) })
   }
 
+  spec before = sets
   for name, place in source.skipped_sets {
+    invariant every other: Text {
+      is_new = not _rest.has(other) and not unmoved.has(other)
+      holdings_in(sets, other)
+        == if is_new and source.skipped_sets.get(other) is some(first) {
+          holdings_in(before, other) + [Holding { rank, contents: :damaged(first) }]
+        } else {
+          holdings_in(before, other)
+        }
+    }
+
     if not own.has(name) {
       add_holding(edit sets, name, Holding { rank, contents: :damaged(place) })
     }
@@ -189,11 +254,50 @@ fn add_sets(edit sets: Map<Text, Namesakes>, source: Source, rank: Size) {
 }
 
 fn add_holding(edit sets: Map<Text, Namesakes>, name: Str, take holding: Holding) {
+  claim every other: Text {
+    holdings_in(sets, other)
+      == if other == name {
+        holdings_in(old sets, other) + [old holding]
+      } else {
+        holdings_in(old sets, other)
+      }
+  }
+
   if edit sets.get(name) is some(namesakes) {
     namesakes.later.push(holding)
   } else {
     sets[name] = Namesakes { first: holding }
   }
+}
+
+// Whether `after` is `before`, and then whatever the source has under this name.
+spec fn adds_source(
+  before: [Holding],
+  after: [Holding],
+  name: Text,
+  source: Source,
+  rank: Int,
+) -> Bool {
+  if source.knows_set(name) {
+    after.last() is some(last)
+      and after == before + [last]
+      and last.rank == rank
+      and is_as_in(source, name, last.contents)
+  } else {
+    after == before
+  }
+}
+
+proof fn one_more_source(
+  before: [Holding],
+  after: [Holding],
+  name: Text,
+  sources: [Source],
+  rank: Int,
+) {
+  require 0 <= rank < sources.size, are_holdings_of(before, name, sources[..rank])
+  require adds_source(before, after, name, sources[rank], rank)
+  claim are_holdings_of(after, name, sources[..rank + 1])
 }
 
 fn add_origins(edit origins: Map<u32, List<Prefix>>, source: Source) {

@@ -89,6 +89,19 @@ fn load_source(name: Str) -> Source fails LoadError {
 // cut. One that was cut may have lost its signs of registry data that way.
 fn add_checked_dump(edit loaded: Source, file: Str, dump: [u8]) fails LoadError | rpsl.NotRpsl {
   proved require source.holds_its_dumps(loaded)
+  claim succeeds == is_good_dump(dump)
+  claim loaded.name == old loaded.name
+  claim if succeeds {
+    loaded.dumps == old loaded.dumps + [source.Dump { file, bytes: dump }]
+  }
+
+  claim if succeeds { source.holds_its_dumps(loaded) }
+  claim if succeeds {
+    every route: Route {
+      loaded.routes.has(route)
+        == ((old loaded.routes).has(route) or source.has_route_object(dump, route))
+    }
+  }
 
   path = "{loaded.name}/{file}"
   if dump.is_empty() { fail LoadError.empty(path) }

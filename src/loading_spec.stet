@@ -35,18 +35,18 @@ spec fn was_read(source_name: Str, dump: source.Dump) -> Bool {
     }
 }
 
-// Whether each listing so far had a dump in it, and each read gave whole lines of RPSL text,
-// with some sign that they came from a registry.
+// Whether each listing so far had a dump in it, and each read gave a good one.
 spec fn is_mirror_sound() -> Bool {
   (every Mirror.list(_) returned answer {
     answer is :ok(files) and any file in files { not is_passed_over(file) }
-  })
-    and every Mirror.read(_, _) returned answer {
-      answer is :ok(dump)
-        and (dump.last() == '\n' or dump.ends_with("\nEOF"))
-        and rpsl.objects_in(dump) is not none
-        and rpsl.shows_registry_data(dump)
-    }
+  }) and every Mirror.read(_, _) returned answer { answer is :ok(dump) and is_good_dump(dump) }
+}
+
+// Whether it's whole lines of RPSL text, with some sign that they came from a registry.
+spec fn is_good_dump(dump: [u8]) -> Bool {
+  (dump.last() == '\n' or dump.ends_with("\nEOF"))
+    and rpsl.objects_in(dump) is not none
+    and rpsl.shows_registry_data(dump)
 }
 
 // Whether a file that's been read has a route object for this prefix and origin.

@@ -48,7 +48,11 @@ spec fn Registry.stands_for(self, written: Str, set: Str) -> Bool {
 // Naming a source doesn't get around the order of trust. If it did, anyone who can edit a set
 // could bring in a namesake of a more trusted source's set.
 fn Registry.look_up_in(self, source: Str, name: Str) -> Lookup {
+  claim never panics
+
   if @sets.get(name) is some(namesakes) {
+    prove holdings_in(@sets, name)[0] == namesakes.first
+    prove every i, it in namesakes.later { holdings_in(@sets, name)[i + 1] == it }
     first_source = @sources[namesakes.first.rank]
     if first_source == source { return namesakes.look_up_first() }
     if namesakes.later.first_where(it => @sources[it.rank] == source) is some(own) {
@@ -64,7 +68,15 @@ fn unavailable(source: Str, name: Str, reason: Unavailability) -> Lookup {
   :unavailable(UnavailableSet { source, name, reason })
 }
 
-// Whether this is what to say of a plain name, if these sources were loaded. Only one answer fits.
+// Whether this is what to say of the name, if these sources were loaded. Only one answer fits.
+spec fn is_answer(sources: [Source], written: Text, answer: Lookup) -> Bool {
+  if cut_source(written) is some((named, name)) {
+    is_sourced_answer(sources, named, name, answer)
+  } else {
+    is_plain_answer(sources, written, answer)
+  }
+}
+
 spec fn is_plain_answer(sources: [Source], name: Text, answer: Lookup) -> Bool {
   match answer {
     :found => any i, first in sources { is_first_with(sources, i, name) and first.has_set(name) }
@@ -76,8 +88,7 @@ spec fn is_plain_answer(sources: [Source], name: Text, answer: Lookup) -> Bool {
   }
 }
 
-// The same, for a name with the source `named` in front.
-spec fn is_answer(sources: [Source], named: Text, name: Text, answer: Lookup) -> Bool {
+spec fn is_sourced_answer(sources: [Source], named: Text, name: Text, answer: Lookup) -> Bool {
   match answer {
     :found => any i, own in sources {
       is_named(own, named) and own.has_set(name) and is_first_with(sources, i, name)

@@ -35,6 +35,8 @@ pub Problem is Shown {
 
 // Cycles that share a set are reported as one, since a tangle of sets can have exponentially many.
 fn cycles_among(sets: [Text], links: Graph) -> List<Problem> {
+  claim every problem in result { problem is :cycle(_) }
+
   var groups = Map<Int, List<Text>>()
   for position, cycle in links.cycles() {
     if cycle is some(group) { groups.get_or_insert(group, []).push(sets[position]) }

@@ -23,6 +23,9 @@ pub type Registry {
   // The objects that were skipped as malformed or repeated.
   pub readonly skipped: List<Place>,
 }
+  claim every name: Text {
+    every holding in holdings_in(@sets, name) { holding.rank < @sources.size }
+  }
 
 // What the sources have under one name, with the most trusted first. Only `first` is ever expanded.
 // It's kept out of the list for speed, since most names have no other.
