@@ -67,66 +67,3 @@ fn Registry.look_up_in(self, source: Str, name: Str) -> Lookup {
 fn unavailable(source: Str, name: Str, reason: Unavailability) -> Lookup {
   :unavailable(UnavailableSet { source, name, reason })
 }
-
-// Whether this is what to say of the name, if these sources were loaded. Only one answer fits.
-spec fn is_answer(sources: [Source], written: Text, answer: Lookup) -> Bool {
-  if cut_source(written) is some((named, name)) {
-    is_sourced_answer(sources, named, name, answer)
-  } else {
-    is_plain_answer(sources, written, answer)
-  }
-}
-
-spec fn is_plain_answer(sources: [Source], name: Text, answer: Lookup) -> Bool {
-  match answer {
-    :found => any i, first in sources { is_first_with(sources, i, name) and first.has_set(name) }
-    :unknown => every source in sources { not source.knows_set(name) }
-    :damaged(place) => any i, first in sources {
-      is_first_with(sources, i, name) and is_damaged_in(first, name, place)
-    }
-    :unavailable(_) => false
-  }
-}
-
-spec fn is_sourced_answer(sources: [Source], named: Text, name: Text, answer: Lookup) -> Bool {
-  match answer {
-    :found => any i, own in sources {
-      is_named(own, named) and own.has_set(name) and is_first_with(sources, i, name)
-    }
-    :unknown => false
-    :damaged(place) => any i, own in sources {
-      speaks_for(sources, i, named, name) and is_damaged_in(own, name, place)
-    }
-    :unavailable(set) => set.source == named and set.name == name and match set.reason {
-      :not_loaded => every source in sources { not is_named(source, named) }
-      :absent => (any source in sources { is_named(source, named) })
-        and every source in sources { not (is_named(source, named) and source.knows_set(name)) }
-      :outranked(other) => other != named
-        and (any i, own in sources { speaks_for(sources, i, named, name) and own.has_set(name) })
-        and any i, first in sources { is_named(first, other) and is_first_with(sources, i, name) }
-    }
-  }
-}
-
-spec fn is_named(source: Source, named: Text) -> Bool { source.name.upper_ascii() == named }
-
-// A set is damaged only if its source doesn't also have it well-formed.
-spec fn is_damaged_in(source: Source, name: Text, place: Place) -> Bool {
-  not source.has_set(name) and source.skipped_sets.get(name) == place
-}
-
-spec fn is_first_with(sources: [Source], at: Int, name: Text) -> Bool {
-  0 <= at < sources.size
-    and sources[at].knows_set(name)
-    and every i in 0..at { not sources[i].knows_set(name) }
-}
-
-// Several sources have one name if it was loaded twice, or from folders that differ only in case.
-spec fn speaks_for(sources: [Source], at: Int, named: Text, name: Text) -> Bool {
-  0 <= at < sources.size
-    and is_named(sources[at], named)
-    and sources[at].knows_set(name)
-    and every i in 0..at {
-      not (is_named(sources[i], named) and sources[i].knows_set(name))
-    }
-}

@@ -1,6 +1,6 @@
 // Holds a mirror's sets and routes, and answers what each member of a set stands for.
 
-part combining, expansion, lookup, problems
+part combining, combining_lemmas, combining_spec, expansion, lookup, problems
 
 import graph { Graph }
 import ./entry { Entry }
