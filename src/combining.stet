@@ -17,6 +17,7 @@ pub fn combine(take sources: List<Source>) -> Registry {
   var sets = Map<Text, Namesakes>()
   var origins = Map<u32, List<Prefix>>(), routes = List<Route>(), skipped = List<Place>()
   for at, source in take sources {
+    // Each name has its holdings from the earlier sources, in their order.
     invariant are_sets_of(sets, (old sources)[..at])
 
     // What the earlier sources gave an AS number outlasts the later ones.

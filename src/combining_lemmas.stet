@@ -53,11 +53,6 @@ proof fn the_first_decides(registry: Registry, sources: [Source], name: Text) {
   require are_holdings_of(holdings_in(registry.sets, name), name, sources)
   claim is_from_first(registry, sources, name)
   claim if cut_source(name) is none { is_plain_answer(sources, name, registry.look_up(name)) }
-
-  if registry.sets.get(name) is some(namesakes) {
-    prove holdings_in(registry.sets, name)[0] == namesakes.first
-    prove is_first_with(sources, namesakes.first.rank, name)
-  }
 }
 
 proof fn a_source_is_answered(registry: Registry, sources: [Source], named: Text, name: Text) {

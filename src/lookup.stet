@@ -51,8 +51,6 @@ fn Registry.look_up_in(self, source: Str, name: Str) -> Lookup {
   claim never panics
 
   if @sets.get(name) is some(namesakes) {
-    prove holdings_in(@sets, name)[0] == namesakes.first
-    prove every i, it in namesakes.later { holdings_in(@sets, name)[i + 1] == it }
     first_source = @sources[namesakes.first.rank]
     if first_source == source { return namesakes.look_up_first() }
     if namesakes.later.first_where(it => @sources[it.rank] == source) is some(own) {
