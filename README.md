@@ -1,184 +1,149 @@
 # prefixfilter
 
-A Stet package that builds a customer's IPv4 and IPv6 prefix filter from a local mirror of a routing
-registry. It follows their as-set or route-set down to the route objects, merges neighboring prefixes
-into entries with length ranges, and reports cycles and missing or damaged members. A set's name
-may have [its source in front](#a-source-in-front), as in `RIPE::AS-EXAMPLE`, and a
-[policy](#a-policy) of yours can limit what gets in.
+A network operator should accept a customer's routes only for the address blocks that the customer
+has registered. This Stet package reads a local mirror of a routing registry, and builds the IPv4 and
+IPv6 prefix lists that permit exactly those blocks. It also reports what's wrong with the customer's
+records, such as a cycle or a missing member.
 
-## Using it
-Add it with `stet add DIR net/prefixfilter`, and write `may use files` below its entry in
-package.stet. It can then reach only the folders that you hand it. If your program has a `limits`
-block, this example also needs `may read mirror` and `may edit filters` there.
+- A **route object** is a record that registers one prefix, such as 192.0.2.0/24, and the AS number
+  that may originate it.
+- A **set** is a named list. An as-set, such as AS-EXAMPLE, lists AS numbers and other as-sets. A
+  route-set can also list route-sets, prefixes and ranges of prefixes. A customer gives you the name
+  of one set, and their filter permits the route objects that it leads to.
+- A **source** is one registry's database, such as RIPE or RADB. The mirror has a folder for each
+  source, which holds its *dumps*: uncompressed text files of records in the RPSL format.
 
-```stet
-import grants
-import net/prefixfilter { Mirror, MirrorFolder, Output, OutputFile }
+## Building one customer's filter
+1. Run these commands in the folder that holds this package, which is named prefixfilter here. They
+   create a program, and give it a small sample mirror and a folder for its filters.
 
-fn main() {
-  // Load once, with the most trusted source first, and then expand each customer's set.
-  mirror = MirrorFolder.new(grants.readable("mirror"))
-  registry = with Mirror = mirror { prefixfilter.load(["RIPE", "RADB"]) }
-  for place in registry.skipped { Console.print("skipped the object at {place}") }
+   ```sh
+   stet new example tool empty
+   cd example
+   stet add ../prefixfilter net/prefixfilter
+   cp -r ../prefixfilter/demo/mirror mirror
+   mkdir filters
+   ```
 
-  expansion = registry.expand("RIPE::AS-EXAMPLE")  // Or just "AS-EXAMPLE".
-  for problem in expansion.problems { Console.print("{problem}") }
+2. In package.stet, add these two lines below `limits src/main.stet`:
 
-  file = OutputFile.new(grants.writable("filters", new_files: :default), "example.conf")
-  with Output = file { prefixfilter.write(expansion.filter, "EXAMPLE") }
-}
-```
+   ```
+     may read mirror
+     may edit filters
+   ```
 
-With a copy of demo/mirror and a folder named filters, that prints
+   Then add this one below the line that starts with `package net/prefixfilter`. The package can
+   still reach only the folders that your code hands it.
 
-    AS-EXAMPLE, AS-RESELLER refer to each other in a cycle
-    AS-RESELLER lists AS-CLOSED, which isn't registered
+   ```
+     may use files
+   ```
 
-and saves these commands, for Cisco IOS or FRR. A family with no prefixes gets a line that denies
-everything.
+3. Replace src/main.stet with this:
 
-    no ip prefix-list EXAMPLE
-    ip prefix-list EXAMPLE permit 192.0.2.0/24 le 25
-    ip prefix-list EXAMPLE permit 198.51.100.0/25
-    no ipv6 prefix-list EXAMPLE
-    ipv6 prefix-list EXAMPLE permit 2001:db8::/47 ge 48 le 48
+   ```stet
+   import grants
+   import net/prefixfilter { Mirror, MirrorFolder, Output, OutputFile, Policy }
 
-demo/main.stet does the same from a command line:
+   fn main() {
+     // Load once, with the most trusted source first. One registry serves every customer.
+     mirror = MirrorFolder.new(grants.readable("mirror"))
+     registry = with Mirror = mirror { prefixfilter.load(["RIPE", "RADB"]) }
+     for place in registry.skipped { Console.print("skipped the object at {place}") }
 
-    stet build demo/main.stet -o tmp/demo
-    tmp/demo AS-EXAMPLE RIPE RADB --mirror demo/mirror --out tmp
+     // Anyone can register anything, so say what must never get in.
+     policy = Policy.new(
+       [
+         "0.0.0.0/0", "::/0",  // default routes
+         "10.0.0.0/8^+", "172.16.0.0/12^+", "192.168.0.0/16^+", "fc00::/7^+",  // private space
+         "0.0.0.0/0^25-32", "::/0^49-128",  // anything longer than /24 or /48
+       ],
+       ipv4_cap: 1000,
+       ipv6_cap: 200,
+     )
 
-| Call | What it does |
-|-|-|
-| `load(sources)` | Reads those sources through the `Mirror` port. It fails if any of their files can't be read, isn't RPSL, has a zero byte, stops in the middle of a line or has no sign of registry data. Malformed objects are left out, and listed in `skipped`. |
-| `registry.expand(set, policy)` | Returns the `filter`, the `sets` that went into it, their `problems`, and the prefixes that the policy `refused`. The policy is optional. It fails only with `UnknownSet`, if there's no such set, `UnavailableSet` or `DamagedSet`, and under a policy with `ExcludedSet` or `OverCap`. |
-| `Policy.new(entries, ipv4_cap, ipv6_cap)` | Makes a policy, with optional caps. It fails with `BadPolicyEntry`, which names the first bad entry. |
-| `write(filter, list_name)` | Saves `filter.commands(list_name)` through the `Output` port. `OutputFile` does that atomically, by way of a hidden file beside the chosen one. |
-| `filter.ipv4`, `filter.ipv6` | The entries, each with a `prefix`, a `min_length` and a `max_length`, for writing another router's syntax. |
-| `filter.permits(prefix)` | Says whether a route would get in. A million questions take a few seconds, even with a million entries. `Prefix.parse` makes a prefix. |
-| `Filter.of(prefixes)` | Aggregates prefixes of your own. The list is exact, but not always the shortest possible. |
+     expansion = registry.expand("RIPE::AS-EXAMPLE", policy)
+     for problem in expansion.problems { Console.print("{problem}") }
+     for refusal in expansion.refused { Console.print("{refusal}") }
 
-Failures, problems and places are safe to log as they print, since they never show a control
-character. Their fields, such as an `UnknownSet`'s `name`, still have any that they came with.
+     // A set that lists nothing gives a filter that denies everything, and no problem.
+     if expansion.filter.ipv4.is_empty() and expansion.filter.ipv6.is_empty() {
+       Console.print("nothing would get in, so the old filter stays")
+       return
+     }
 
-## An empty filter
-A set that lists nothing gives a filter that denies everything, and no problem is reported. So does
-one whose `members:` line is misspelled. To keep the old filter instead, put this before the `write`:
+     file = OutputFile.new(grants.writable("filters", new_files: :default), "example.conf")
+     with Output = file { prefixfilter.write(expansion.filter, "EXAMPLE") }
+   }
+   ```
 
-```stet
-if expansion.filter.ipv4.is_empty() and expansion.filter.ipv6.is_empty() {
-  Console.print("nothing would get in, so the old filter stays")
-  return
-}
-```
+4. Run `stet run`. It prints two problems with the sample's sets, and three refused prefixes:
 
-## A source in front
-PeeringDB writes a set as `RIPE::AS-EXAMPLE`, which means RIPE's set of that name. Pass it as it's
-written, in either case, since without its source you might get another registry's set. Members may
-be written that way too. Only that one name is tied to the source, and the set's own members and
-route objects are found as usual. An expansion's `sets` and cycles give plain names.
+   ```
+   AS-EXAMPLE, AS-RESELLER refer to each other in a cycle
+   AS-RESELLER lists AS-CLOSED, which isn't registered
+   192.0.2.0/25 is refused, since the policy bars 0.0.0.0/0^25-32
+   192.0.2.128/25 is refused, since the policy bars 0.0.0.0/0^25-32
+   198.51.100.0/25 is refused, since the policy bars 0.0.0.0/0^25-32
+   ```
 
-If the set can't be taken from that source, no other takes its place. Expanding it fails with
-`UnavailableSet`, which has the `source`, the `name` and a `reason`. As a member it adds nothing, and
-the set that lists it gets an `:unavailable` problem with the same details.
+   It also saves these commands for Cisco IOS or FRR in filters/example.conf. The last line is two
+   neighboring /48s, merged into one entry.
 
-| Reason | Message |
-|-|-|
-| `:not_loaded` | ARIN::AS-X is unavailable, since ARIN wasn't loaded |
-| `:absent` | RADB::AS-X is unavailable, since RADB has no set named AS-X |
-| `:outranked(source)` | RADB::AS-X is unavailable, since RIPE is more trusted and also has a set named AS-X |
+   ```
+   no ip prefix-list EXAMPLE
+   ip prefix-list EXAMPLE permit 192.0.2.0/24
+   no ipv6 prefix-list EXAMPLE
+   ipv6 prefix-list EXAMPLE permit 2001:db8::/47 ge 48 le 48
+   ```
 
-So naming a source doesn't get around the order of trust that you gave `load`. If the source has the
-set only in a skipped object, it's [damaged](#the-mirror).
+## What each step does
+**`load`** reads every file directly in each source's folder, apart from hidden ones and those whose
+names end in CURRENTSERIAL. It fails if one can't be read or isn't RPSL, since a filter built from the
+rest would drop good routes. A malformed object doesn't fail it, and is listed in `skipped`. Loading
+and filtering two million routes takes a few seconds and about 400 MB.
 
-## A policy
-Anyone can register anything, so expand a customer's set under a policy. Import `Policy` too, and
-replace the `expand` line above with these:
+**`expand`** takes route objects from every source, but takes each set from the first source that has
+its name. If that source has the set only in a skipped object, the set is *damaged*. A name such as
+`RIPE::AS-EXAMPLE` asks for that source's set, which is *unavailable* if the source wasn't loaded,
+hasn't got it, or comes after one that has the name. No other set takes the place of a damaged or
+unavailable one. As a member it adds nothing and is among the `problems`. As the customer's own set it
+fails the call, as an unknown or excluded one does.
 
-```stet
-policy = Policy.new(
-  [
-    "0.0.0.0/0", "::/0",  // default routes
-    "10.0.0.0/8^+", "172.16.0.0/12^+", "192.168.0.0/16^+", "fc00::/7^+",  // private space
-    "0.0.0.0/0^25-32", "::/0^49-128",  // anything longer than /24 or /48
-  ],
-  ipv4_cap: 1000,
-  ipv6_cap: 200,
-)
+**A policy** is optional. Add your own addresses, your AS number and your upstreams' sets to the one
+above. A set's name excludes that set. An AS number bars the route objects with that origin, and a
+prefix or a range bars those that it matches: `^+` means a block and all that's inside it, and
+`^25-32` means just those lengths. A cap limits how many prefixes of a family get in, and going over
+it fails the call.
 
-expansion = registry.expand("RIPE::AS-EXAMPLE", policy)
-for refusal in expansion.refused { Console.print("{refusal}") }
-```
+**`write`** replaces the file atomically. To write another router's syntax, read the entries in
+`filter.ipv4` and `filter.ipv6`. To ask whether a route would get in, call `filter.permits`.
 
-That leaves the three /25s out of the filter, and also prints
-
-    192.0.2.0/25 is refused, since the policy bars 0.0.0.0/0^25-32
-    192.0.2.128/25 is refused, since the policy bars 0.0.0.0/0^25-32
-    198.51.100.0/25 is refused, since the policy bars 0.0.0.0/0^25-32
-
-Add your own addresses, your AS number and your upstreams' sets to the list. Entries are written like
-a route-set's members, in either case.
-
-| In a policy | What it does |
-|-|-|
-| A set, such as `AS-UPSTREAM` | Excludes it. It isn't followed, and a set that lists it gets an `:excluded` problem. Expanding it fails with `ExcludedSet`. A source in front makes no difference, either here or where the set is listed. |
-| An AS number, such as `AS64511` | Bars the route objects with that origin. |
-| A range, such as `10.0.0.0/8^+` | Bars the route objects that it matches. A bare prefix matches only itself. |
-| A cap | Limits how many prefixes of the family get in, counted before merging. Over it, expansion fails with `OverCap`, which has the `family`, the `count` and the `cap`, so you keep the old filter. |
-
-A prefix gets in if the sets name a route object for it that isn't barred. Every other prefix that
-they name is in `refused`, with a `reason` that's `:range(entry)` or `:origin(number)`. One registry
-serves any number of policies. With 10,000 entries, a customer with two million prefixes takes about
-a second, and a few seconds if the ranges' blocks have a hundred different lengths.
-
-## The mirror
-The mirror has a folder for each source, with uncompressed RPSL dumps directly inside it. Every file
-there is read, apart from hidden ones and those whose names end in CURRENTSERIAL. Subfolders aren't.
-Each dump has to show a sign of registry data: a comment line, the line `EOF`, or an object that
-starts with a class of RPSL. So one that holds only `404: Not Found`, or a line break, fails the load.
-So does a zero byte anywhere in a dump, as a crash or an unfinished download can leave, and the
-failure names the line of the first.
-
-Route objects count from every source that you name, and a set comes from the first that has it. If
-that source has it only in a skipped object, the set is damaged, and no later source's takes its
-place. Expanding it fails, and as a member it adds nothing and is among the `problems`. Either way
-you're told where the object is. NOTES.md has the finer rules.
-
-Each dump is read into memory in turn. Making, loading and filtering a mirror of two million routes
-and 65,000 sets takes about 4 seconds and 400 MB.
+NOTES.md has the finer rules, and `stet doc prefixfilter.stet` lists the calls and types.
 
 ## Limits
-- A prefix in a route-set counts only if it has a route object. Tools that take the list on trust
-  can give a wider filter.
-- Nothing checks that what a customer lists is theirs. An as-set may list any AS number, and a range
-  gets its route objects whatever their origin. So `0.0.0.0/0^+` lets in every IPv4 route in the
-  mirror that your policy doesn't bar, and nothing is reported.
-- Only a prefix or a range in a policy keeps addresses out for certain. What an excluded set lists
-  still counts if it's reached another way, and a barred AS's prefix still gets in by a route object
-  with another origin. A range doesn't bar the blocks around it, so `10.0.0.0/8^+` leaves `10.0.0.0/7`.
-- A customer's `RADB::AS-X` is unavailable if a more trusted source has an AS-X, even an unrelated
-  one. To build their filter, load a registry with RADB first, which then decides all their names.
-- A policy's entry that matches nothing isn't reported, so a misspelled set's name excludes nothing.
-- A name with a range operator, such as `AS64500^+`, is reported and adds nothing, not even that
-  name's own routes.
-- The mirror has no sizes or checksums. A dump that's cut between lines, or switches to CR line ends
-  partway, loads in silence, and a set that it lost can then come from a less trusted source. So
-  update dumps by renaming finished files into place.
-- Every dump in a source's folder counts, so move old copies out. Their withdrawn routes still get
-  in, and a set comes from the dump whose name sorts first, which for dated names is the oldest.
-- A dump that's a link into another source's folder counts as this source's too, and gets its trust.
-- Damage that touches a set's name, such as a no-break space after it, doesn't hold that name against
-  a less trusted source. That source's set is then used with no problem reported, and only `skipped`
-  shows the damage. A name with its source in front is unavailable instead.
-- A skipped object doesn't fail the load, so look at `skipped`. One comment line is enough to show
-  that a dump is a registry's, even if all of its objects are skipped.
-- The commands clear each list and then refill it. A router that applies them one by one has no
-  list, or part of one, for a moment.
+- Nothing checks that what a customer lists is theirs. They may list any AS number, and a range gets
+  its route objects whatever their origin. So `0.0.0.0/0^+` gets every IPv4 route that you don't bar.
+- Only a prefix or a range in a policy keeps addresses out for certain, since a route can be reached
+  by another set or origin. A range doesn't bar the larger blocks around it. An entry that matches
+  nothing isn't reported, so a misspelled name excludes nothing.
+- A listed prefix counts only if it has a route object, and a name with a range operator, such as
+  `AS64500^+`, adds nothing. Both are reported. Other tools may give a wider filter.
+- `RADB::AS-X` is unavailable if a more trusted source has an AS-X, even an unrelated one. To build
+  that customer's filter, load a registry with RADB first, which then decides all of their names.
+- The mirror has no checksums. A dump still loads if it was cut between lines, switches to CR line
+  ends partway, or is only an error message that starts with `%`. Routes can then be lost, and a
+  stranger's set used, with no warning. So update dumps by renaming finished files into place.
+- Every dump in a source's folder gets that source's trust, even an old copy or a link into another
+  source. So move old copies out, or their withdrawn routes still get in and their sets may win.
+- If damage changes a set's name, a less trusted source's set can take its place, and only `skipped`
+  shows it. Writing the source in front prevents that.
+- The commands clear each list and then refill it, so a router that applies them one by one has an
+  incomplete list for a moment.
 
 ## Testing your program
 A test that says `with prefixfilter` gets a fake mirror and a fake output. `Mirror.put(source, file,
-text)` adds any RPSL text, in place of what was put under that name before. Whatever the name, it
-leaves the objects from `add_set` and `add_route` alone.
+text)` adds any other RPSL text. Put this in src/main.tests, and run `stet test`:
 
 ```stet
 test "the customer's route gets in" with prefixfilter {
@@ -189,104 +154,40 @@ test "the customer's route gets in" with prefixfilter {
 }
 ```
 
-## What's proved
-From the mirror to the registry:
-- `load` asks only for the sources that you named. It reads every file that's listed for them, apart
-  from hidden ones and serial numbers.
-- It succeeds exactly when you name at least one source, each is a single folder with a dump in it,
-  and every dump is good. A good dump can be read, is laid out as RPSL, has no zero byte, has a sign
-  of registry data, and ends with a line break or the line `EOF`.
-- Every object in every dump is read, up to the blank line or `EOF` that ends it. Prefixes, ranges, AS
-  numbers and set names mean what they spell, and no valid prefix is taken for malformed.
-- An AS has exactly the prefixes of the well-formed route objects that name it as their origin, in
-  any of the sources.
-- A set comes from the first source whose dumps have its name in an `as-set` or `route-set`
-  attribute, and never from a later one. If it isn't well-formed there, it's damaged, at the first
-  skipped object there that names it.
-- A set's members are exactly those that it lists, and those that it admits by `member-of` from its
-  own source. If that source has the set twice, the first well-formed one counts, with the dumps in
-  order of name.
-- A name with a source never finds another source's set. It finds that source's exactly when it's
-  well-formed there and no more trusted source has the name. If it's only damaged there, it's damaged
-  at that source's place, and otherwise it's unavailable, for the reason in the table above.
-- `skipped` has the places of exactly these objects: malformed route objects, aut-nums and sets,
-  objects of no known class or of two, and sets that their source already had.
+## What's proved, and what's only tested
+These are proved for every input:
+- A load reads every dump of the sources that you name, and asks for no other source. It succeeds
+  exactly when you name one or more folders of dumps, and every dump can be read, is whole lines of
+  RPSL and shows some sign of registry data. No well-formed route is then lost, and none is made up.
+- A set never comes from a less trusted source than the first that has its name, and a name with a
+  source never gets another source's set.
+- Expansion always ends, never follows an excluded set, and fails only for the reasons above.
+- The filter permits exactly the registered prefixes that the sets lead to and the policy allows, and
+  the others that they lead to are in `refused`. It's never over a cap, and every entry's range lies
+  between its prefix length and its family's maximum.
+- A member is reported exactly when it's missing, damaged, unavailable or excluded, or can't be
+  expanded.
+- The commands spell out exactly the filter's entries, and are saved only under the name that you
+  chose.
+- A problem, a place or one of the package's own failures never prints a control character from a
+  name, so it's safe to log.
 
-From the registry to the filter:
-- A policy has just the entries and caps that you gave it, with its sets by their plain names and its
-  ranges in your order. It fails exactly when an entry is bad, and names the first.
-- Expansion fails exactly when the top set is excluded, unknown, unavailable or damaged, or a family
-  is over its cap. It says which, and gives an unavailable set's reason, a damaged set's place, or the
-  family (IPv4 first), count and cap.
-- An excluded set is never followed, whatever case or source its name is written with. What it lists
-  can still get in [another way](#limits).
-- A set that's registered under a whole text such as `RIPE::AS-X` is never used.
-- Expansion always ends, and visits exactly the sets that the top set reaches without entering an
-  excluded, damaged or unavailable one, once each.
-- The filter, length ranges included, permits exactly the prefixes for which those sets name a route
-  object that isn't barred. So it's never cut down to fit a cap, and it never permits more prefixes
-  than the cap. `Filter.of` permits exactly the prefixes that it's given.
-- `refused` has exactly the other prefixes that they name, once each and in order. Each reason is the
-  policy's first range that matches, or else the lowest origin of the named route objects.
-- Each entry's range lies between its prefix length and its family's maximum.
-- `permits` says yes exactly when one of the filter's entries matches the route.
-- A member of those sets is reported exactly when it's missing, damaged, unavailable or excluded, or
-  can't be expanded. The problem says which, with any place or reason. An excluded member is reported
-  only as that. Reporting cycles is only tested.
+These are only tested:
+- Every cycle is reported, no problem is reported twice, and neighboring prefixes do get merged.
+- A failed load names the right fault and line, and messages say what they should.
+- A model of a router reads the commands as intended. No real router has loaded them.
+- A crash or a failing disk leaves the old filter or the new one.
+- A mirror of two million routes works, and `permits` answers a million questions within 10 seconds.
 
-From the filter to the file:
-- The commands clear each family's list, and then permit each entry's own prefix and range, or deny
-  everything if there are none. A list's name is refused exactly when it's empty or has a character
-  that NOTES.md doesn't allow.
-- Given a good name, `write` tries once to save the filter's commands and nothing else, and succeeds
-  exactly when they were saved.
+The proofs use this package's own definition of RPSL, which is tested against examples and two slow
+models. It isn't proved to match the RFCs, and no real registry's dump has been tried. The proofs also
+rely on Stet's libraries, don't cover a `Mirror` or an `Output` of your own, and don't rule out a panic
+or limit time or memory. Stet checks at run time that no name or link leads out of the two folders.
 
-In messages:
-- None of the package's failures, problems, places or members that repeats a name or other text is
-  shown with a control character.
-
-On disk:
-- `MirrorFolder` does nothing with files but list a source's folder, look up the names in it, and
-  read the file that's asked for. It leaves out only subfolders, and passes on each file's bytes as
-  they were read. It fails only if one of those steps does.
-- `OutputFile` does nothing with files but save the text under the name that you gave it, and says
-  that it's saved exactly when that succeeded.
-
-## Where the proofs stop
-- "RPSL" and "well-formed" mean what src/rpsl_grammar.stet and src/objects.stet say, along with the
-  `spells_` definitions and the list of classes that they use. `has_source` in src/member.stet says
-  which names have a source. Nothing proves that those match the RFCs, and no real registry's dump
-  has been tried.
-- They're about the bytes that were read, and not what the registry published. A dump can still load
-  if it was cut between lines, switches to CR line ends partway, or is only an error message that
-  starts with `%`. Routes can then be lost and a stranger's get in, with no warning.
-- They rely on Stet's own libraries, for addresses, sorting and files. A `Mirror` or an `Output` of
-  your own isn't covered.
-- They're about calls that return. Only expansion, `Filter.of` and `permits` are proved to end, and
-  nothing is proved about panics, time or memory.
-
-## What's only tested
-- That the definitions above say what was meant, by examples and by two slow models that go from
-  dumps' text to filters. One also checks the problems, damaged sets and `skipped`, and the other
-  the reasons and caps. Both run with and without a policy, and with sources in names.
-- That every cycle is reported, with just its own sets.
-- That some kinds of damage let no stranger in, and either give the same filter, fail the load, or
-  show in `skipped`. Those are a cut in the middle of a line, other line ends throughout a dump, and a
-  lost or added blank line. Only the blank lines are tried with a stranger's sets in a second source.
-- That long lists and overlapping ranges take memory in step with their size.
-- That building a filter of up to a million prefixes, and asking it a million questions, takes under
-  10 seconds, for four mixes of lengths.
-- That a policy of 10,000 entries copes with two million routes. Its times were measured by hand.
-- That plain names are as fast as they were before a source could be written. That was only measured
-  by hand.
-- That each problem is reported only once, the order of `skipped`, which error and line a failed
-  load gives, and the wording of messages.
-- That the other messages have no control character: those made of numbers and addresses, and the
-  `io.Error` from a save.
-- That neighbors do get merged, and that no two entries overlap.
-- What the commands mean, and so that they agree with `permits`, against a model of a router. No real
-  router has loaded them.
-- That the fake mirror keeps what's put apart from what's added.
-- That a crash or a failing disk leaves the old filter or the new one.
-
-That no name or symbolic link leads out of the two folders is checked at run time, by Stet's `grants`.
+## Working on the package
+A mirror goes through src/loading.stet, rpsl.stet, source.stet and combining.stet to become a
+registry, and then through expansion.stet, filter.stet and commands.stet to become commands. Each
+file's tests are beside it. Tests that span several files are in tests/, by subject, along with the
+shared helpers.tests. The slow models are prefixfilter.tests and tests/scattered.tests, and the large
+runs are in test/. demo/main.stet is a small command that uses the package. Before you commit, run
+`stet prove --thorough` and `stet test --thorough --scripts`.
