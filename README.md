@@ -119,7 +119,7 @@ it fails the call.
 **`write`** replaces the file atomically. To write another router's syntax, read the entries in
 `filter.ipv4` and `filter.ipv6`. To ask whether a route would get in, call `filter.permits`.
 
-NOTES.md has the finer rules, and `stet doc prefixfilter.stet` lists the calls and types.
+NOTES.md has the finer rules, and `stet doc net/prefixfilter` lists the calls and types.
 
 ## Limits
 - Nothing checks that what a customer lists is theirs. They may list any AS number, and a range gets
